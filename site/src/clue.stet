@@ -1,0 +1,33 @@
+// What a blank circle gives away: its sign, how many digits it has, and the last of them. A bend of
+// one digit keeps that digit secret, or there would be nothing left to find.
+
+pub type Clue { pub readonly low: Int, pub readonly high: Int, pub readonly last_digit: Int? }
+
+pub fn Clue.new(bend: Int) -> Clue {
+  claim bend == 0 or result.fits(bend)
+
+  size = bend.abs()
+  var least = 1
+  while least * 10 <= size {
+    invariant bend == 0 or least <= size
+
+    least *= 10
+  }
+
+  most = least * 10 - 1
+  (low, high) = if bend < 0 { (-most, -least) } else { (least, most) }
+  Clue { low, high, last_digit: if size < 10 { none } else { size % 10 } }
+}
+
+pub fn Clue.fits(self, bend: Int) -> Bool {
+  @low <= bend <= @high and (@last_digit is none or @last_digit == bend.abs() % 10)
+}
+
+pub fn Clue.digit_count(self) -> Int { "{@high.abs()}".size }
+
+// The clue as a circle shows it, with a question mark for each hidden digit, as in "??7".
+pub fn Clue.pattern(self) -> Text {
+  sign = if @high < 0 { "−" } else { "" }
+  last = @last_digit else return "{sign}?"
+  "{sign}{"?".repeat(@digit_count() - 1)}{last}"
+}
