@@ -4,7 +4,7 @@
 pub type Clue { pub readonly low: Int, pub readonly high: Int, pub readonly last_digit: Int? }
 
 pub fn Clue.new(bend: Int) -> Clue {
-  claim bend == 0 or result.fits(bend)
+  claim bend == 0 or allows(result, bend)
 
   size = bend.abs()
   var least = 1
@@ -19,7 +19,15 @@ pub fn Clue.new(bend: Int) -> Clue {
   Clue { low, high, last_digit: if size < 10 { none } else { size % 10 } }
 }
 
+pub spec fn allows(clue: Clue, bend: Int) -> Bool {
+  if bend < clue.low or bend > clue.high { return false }
+  digit = clue.last_digit else return true
+  digit == if bend < 0 { -bend % 10 } else { bend % 10 }
+}
+
 pub fn Clue.fits(self, bend: Int) -> Bool {
+  claim result == allows(self, bend)
+
   @low <= bend <= @high and (@last_digit is none or @last_digit == bend.abs() % 10)
 }
 

@@ -31,6 +31,13 @@ pub data Equation { trio: Trio, twin: Size, circle: Size }
 
 pub fn Equation.pair(self) -> List<Size> { [@twin, @circle] }
 
+pub fn Equation.circles(self) -> List<Size> { [@twin, @circle, @trio.a, @trio.b, @trio.c] }
+
+// How many times a circle counts, when the equation is written as pair − 2 × trio = 0.
+pub fn Equation.weight(self, circle: Int) -> Int {
+  if @trio.has(circle) { -2 } else if circle == @twin or circle == @circle { 1 } else { 0 }
+}
+
 pub spec fn holds(equation: Equation, bends: [Int]) -> Bool {
   Equation { trio, twin, circle } = equation
   circle < bends.size
