@@ -1,0 +1,74 @@
+// The puzzles on offer. Each is cut from a different packing.
+import ./packing { Root }
+import ./setter { Challenge, Recipe }
+
+pub const puzzle_count = 32
+const chapter_size = 8
+
+pub type PuzzleNumber = Int where 1 <= it <= puzzle_count
+
+pub table Chapter | title: Str      | advice: Str {
+  one_equation    | "One equation"  | "Look for an equation with just one blank."
+  last_digits     | "Last digits"   | "An equation with two blanks may have only one answer that fits both clues."
+  two_equations   | "Two equations" | "Add or subtract two equations, so that the blanks they share drop out."
+  all_together    | "All together"  | "These need both linked equations and last digits."
+}
+
+pub fn Chapter.puzzles(self) -> List<PuzzleNumber> {
+  List.filled_by(chapter_size, i => PuzzleNumber(Int(self) * chapter_size + i + 1))
+}
+
+pub fn chapter_of(number: PuzzleNumber) -> Chapter { Chapter.all[(number - 1) / chapter_size] }
+
+pub fn recipe_for(number: PuzzleNumber) -> Recipe { recipes[number - 1] }
+
+// Any seed gives a solvable puzzle. These also pass the tests of a good one, in book.tests.
+const recipes: List<Recipe> = [
+  // One equation
+  recipe([-2, 7, 6, 3], circles: 7, seed: 186),
+  recipe([-1, 3, 2, 2], circles: 8, seed: 200),
+  recipe([-3, 8, 5, 8], circles: 8, seed: 300),
+  recipe([-3, 12, 13, 4], circles: 9, seed: 400),
+  recipe([-6, 15, 14, 11], circles: 9, seed: 500),
+  recipe([-5, 7, 18, 18], circles: 10, seed: 600),
+  recipe([-10, 23, 27, 18], circles: 10, seed: 702),
+  recipe([-15, 32, 32, 33], circles: 11, seed: 803),
+  // Last digits
+  recipe([-4, 9, 8, 9], circles: 7, digit_steps: 1, seed: 901),
+  recipe([-6, 19, 15, 10], circles: 8, digit_steps: 1, seed: 1001),
+  recipe([-7, 17, 20, 12], circles: 9, digit_steps: 1, seed: 1100),
+  recipe([-8, 12, 25, 25], circles: 9, digit_steps: 1, seed: 1200),
+  recipe([-8, 24, 13, 21], circles: 10, digit_steps: 1, seed: 1300),
+  recipe([-9, 27, 26, 14], circles: 11, digit_steps: 1, seed: 1400),
+  recipe([-9, 18, 22, 19], circles: 11, digit_steps: 1, seed: 1501),
+  recipe([-10, 39, 35, 14], circles: 12, digit_steps: 1, seed: 1600),
+  // Two equations
+  recipe([-11, 21, 24, 28], circles: 8, linked_steps: 1, seed: 1700),
+  recipe([-12, 25, 25, 28], circles: 9, linked_steps: 1, seed: 1802),
+  recipe([-12, 29, 32, 21], circles: 10, linked_steps: 2, seed: 1900),
+  recipe([-14, 27, 34, 31], circles: 10, linked_steps: 2, seed: 2001),
+  recipe([-15, 44, 41, 24], circles: 11, linked_steps: 3, seed: 2100),
+  recipe([-16, 45, 36, 29], circles: 12, linked_steps: 3, seed: 2200),
+  recipe([-17, 30, 42, 43], circles: 12, linked_steps: 4, seed: 2300),
+  recipe([-18, 59, 26, 63], circles: 13, linked_steps: 4, seed: 2400),
+  // All together
+  recipe([-11, 16, 37, 36], circles: 11, digit_steps: 1, linked_steps: 1, seed: 2500),
+  recipe([-12, 17, 41, 44], circles: 12, digit_steps: 1, linked_steps: 1, seed: 2600),
+  recipe([-12, 21, 37, 28], circles: 13, digit_steps: 1, linked_steps: 2, seed: 2700),
+  recipe([-13, 47, 50, 18], circles: 13, digit_steps: 1, linked_steps: 2, seed: 2800),
+  recipe([-13, 23, 38, 30], circles: 14, digit_steps: 1, linked_steps: 2, seed: 2900),
+  recipe([-14, 39, 43, 22], circles: 14, digit_steps: 1, linked_steps: 3, seed: 3001),
+  recipe([-15, 49, 40, 24], circles: 15, digit_steps: 1, linked_steps: 3, seed: 3100),
+  recipe([-15, 28, 33, 40], circles: 16, digit_steps: 1, linked_steps: 3, seed: 3202),
+]
+
+fn recipe(
+  bends: [i16],
+  circles: Int = 7,
+  digit_steps: Int = 0,
+  linked_steps: Int = 0,
+  seed: Int = 0,
+) -> Recipe {
+  root = Root { outer: bends[0], a: bends[1], b: bends[2], c: bends[3] }
+  Recipe { root, circles, challenge: Challenge { digit_steps, linked_steps }, seed }
+}

@@ -1,0 +1,32 @@
+import ./layout
+import ./setter { challenge_of, make_puzzle, sketch_pose }
+
+test "the chapters hold every puzzle once, and no two puzzles share a packing" {
+  expect Chapter.all.flat_map(chapter => chapter.puzzles()).map(number => Int(number))
+    == List.filled_by(32, i => i + 1)
+  roots = recipes.map(it => [it.root.outer, it.root.a, it.root.b, it.root.c].sorted())
+  expect Set.of(roots).size == puzzle_count
+}
+
+test "each puzzle is as large and as hard as its recipe and its chapter say" {
+  number = PuzzleNumber(each(1..=puzzle_count))
+  puzzle = make_puzzle(recipe_for(number))
+  needed = challenge_of(puzzle.route)
+  expect puzzle.size() == recipe_for(number).circles
+  expect needed == recipe_for(number).challenge
+  expect (needed.digit_steps > 0) == (chapter_of(number) is :last_digits | :all_together)
+  expect (needed.linked_steps > 0) == (chapter_of(number) is :two_equations | :all_together)
+  expect 3 <= puzzle.is_given.count(is_given => is_given) <= 5
+  expect puzzle.packing.bends.all(bend => bend < 1000)
+}
+
+test "each sketch is legible and well packed, and is clearly not to scale" {
+  chosen = recipes[each(0..puzzle_count)]
+  packing = make_puzzle(chosen).packing
+  sketch = layout.place(packing.equations, sketch_pose(chosen.seed))
+  truth = layout.place(packing.equations, layout.true_pose(packing.bends, 0.0))
+  expect sketch.all(disc => disc.radius() >= 0.066)
+  expect packing.gaps.all(gap => layout.across(gap.trio, gap.twin, sketch).radius() <= 0.15)
+  scales = List.filled_by(sketch.size, circle => truth[circle].radius() / sketch[circle].radius())
+  expect scales.any(scale => (scale - 1.0).abs() > 0.1)
+}
