@@ -60,7 +60,7 @@ pub fn all_steps(packing: Packing, clues: [Clue]) -> List<Step> {
   steps
 }
 
-fn effort(reason: Reason) -> Int {
+pub fn effort(reason: Reason) -> Int {
   match reason {
     :single(_) => 1
     :digits(_, _) => 2
