@@ -12,6 +12,8 @@
   --gap-color: light-dark(#3a3731, #0b0c10);
   --blank: light-dark(#fffdf8, #1d1f27);
   --known: light-dark(#e2dac8, #3b3f4f);
+  --right: light-dark(#1d6b3a, #7fd69c);
+  --wrong: light-dark(#b02e1c, #ff9c8a);
 }
 
 h2, h3 { font-family: var(--font-math) }

@@ -26,6 +26,8 @@ main {
 
 .stage { grid-area: stage; position: sticky; top: 1rem }
 
+.panel { grid-area: panel; display: flex; flex-direction: column; gap: 0.9rem }
+
 .heading {
   grid-area: heading;
   display: flex;

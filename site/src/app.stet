@@ -1,5 +1,6 @@
 import ./board { Board }
 import ./book
+import ./entry { Entry }
 import ./play
 
 view Page() {
@@ -8,6 +9,7 @@ view Page() {
     <main>
       <Heading/>
       <div class="stage"><Board/></div>
+      <div class="panel"><Entry/></div>
     </main>
   </div>
 }

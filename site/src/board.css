@@ -10,6 +10,9 @@
   --edge: var(--line);
   --tint: var(--blank);
   --solid: var(--known);
+
+  cursor: pointer;
+  outline: none;
 }
 
 .disc {
@@ -20,6 +23,18 @@
 }
 
 .known .disc { fill: var(--solid) }
+
+.marker {
+  fill: none;
+  stroke: var(--foreground);
+  stroke-width: 4;
+  opacity: 0;
+  pointer-events: none;
+}
+
+.choice:hover .marker { opacity: 0.25 }
+.choice[aria-pressed="true"] .marker { opacity: 1 }
+.choice:focus-visible .marker { opacity: 1; stroke-dasharray: 10 8 }
 
 .ring {
   fill: none;
@@ -32,6 +47,7 @@ text {
   fill: var(--foreground);
   font-family: var(--font-math);
   font-variant-numeric: lining-nums;
+  pointer-events: none;
   text-anchor: middle;
   text-rendering: geometricPrecision;
 }

@@ -1,9 +1,11 @@
 // The drawing of the packing.
 import extra/zoomable { Zoomable }
+import ./entry
 import ./layout { Disc }
 import ./notation { full_name, letter, signed }
 import ./packing { rim }
 import ./play
+import ./verdict { describe }
 
 // The rim's radius, in the drawing's units.
 const scale = 480.0
@@ -21,6 +23,12 @@ pub view Board() {
       for circle, disc in @discs if circle != rim key circle {
         <Choice circle={circle}>
           <circle class="disc" cx={disc.x * scale} cy={disc.y * scale} r={disc.radius() * scale}/>
+          <circle
+            class="marker"
+            cx={disc.x * scale}
+            cy={disc.y * scale}
+            r={disc.radius() * scale * 0.97 - 3.0}
+          />
           <Label
             circle={circle}
             x={disc.x}
@@ -39,21 +47,37 @@ view Rim() {
     <circle class="ring" r={scale + 8.0}/>
     <path class="ring" d="M -345 -345 L -400 -400"/>
     <rect class="disc" x="-492" y="-484" width="136" height="104" rx="18"/>
+    <rect class="marker" x="-486" y="-478" width="124" height="92" rx="13"/>
     <Label circle={rim} x={-424.0 / scale} y={-430.0 / scale} radius={0.125}/>
   </Choice>
 }
 
 view Choice(circle: Size, children: view()) {
+  fn choose() {
+    play.select(circle)
+    entry.focus()
+  }
+
   <g
-    class="choice"
     id="circle-{letter(circle)}"
-    role="img"
-    aria-label={full_name(circle)}
+    class="choice"
     class.known={play.game.is_known[circle]}
     class.given={play.game.puzzle.is_given[circle]}
+    role="button"
+    tabindex="0"
+    aria-label="{full_name(circle)} {spoken_label(circle)}"
+    aria-pressed={circle == play.selected}
+    on.click={choose()}
+    on.keydown.enter.prevent={choose()}
+    on.keydown.space.prevent={choose()}
   >
     children()
   </g>
+}
+
+fn spoken_label(circle: Size) -> Text {
+  bend = play.game.label(circle) else return describe(play.game.puzzle.clues[circle])
+  "is {signed(bend)}"
 }
 
 // A circle's letter over its bend or its clue. It's laid out for a radius of 100, and then scaled.

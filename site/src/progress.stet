@@ -1,0 +1,34 @@
+// What's saved in the browser.
+import json { Json }
+import ./game { Game }
+import ./puzzle { Puzzle }
+
+pub data Answer { circle: Int, bend: Int }
+pub Answer is Json
+
+pub data Attempt { answers: List<Answer> = [], slips: u16 = 0 }
+pub Attempt is Json
+
+// Saved answers are checked again like typed ones, so a damaged save can't put up a wrong label.
+pub fn Attempt.replay(self, puzzle: Puzzle) -> Game {
+  var game = Game(puzzle)
+  for answer in @answers { game.enter(answer.circle, answer.bend) }
+
+  game
+}
+
+// Its keys are the puzzles' numbers.
+pub data Progress { attempts: Map<Int, Attempt> = Map() }
+pub Progress is Json
+
+pub fn Progress.attempt(self, number: Int) -> Attempt { @attempts.get(number) else Attempt {} }
+
+pub fn Progress.add_answer(edit self, number: Int, answer: Answer) {
+  edit answers = @attempts.get_or_insert(number, Attempt {}).answers
+  if not answers.has(answer) { answers.push(answer) }
+}
+
+pub fn Progress.add_slip(edit self, number: Int) {
+  edit attempt = @attempts.get_or_insert(number, Attempt {})
+  attempt.slips = attempt.slips.saturating_add(1)
+}
