@@ -14,6 +14,13 @@
   --known: light-dark(#e2dac8, #3b3f4f);
   --right: light-dark(#1d6b3a, #7fd69c);
   --wrong: light-dark(#b02e1c, #ff9c8a);
+
+  --pair: light-dark(#7cc7d2, #1c6a78);
+  --pair-tint: light-dark(#d9f2f5, #142f37);
+  --pair-edge: light-dark(#2f93a3, #55c3d4);
+  --trio: light-dark(#f2bd62, #86591a);
+  --trio-tint: light-dark(#fdeecb, #352a18);
+  --trio-edge: light-dark(#d8962a, #e5a944);
 }
 
 h2, h3 { font-family: var(--font-math) }

@@ -1,6 +1,8 @@
+import widgets/tooltips
 import ./board { Board }
 import ./book
 import ./entry { Entry }
+import ./equations { EquationList, Rule }
 import ./play
 
 view Page() {
@@ -9,8 +11,13 @@ view Page() {
     <main>
       <Heading/>
       <div class="stage"><Board/></div>
-      <div class="panel"><Entry/></div>
+      <div class="panel">
+        <Rule/>
+        <Entry/>
+        <EquationList/>
+      </div>
     </main>
+    <tooltips.Tooltips/>
   </div>
 }
 

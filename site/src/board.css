@@ -15,6 +15,9 @@
   outline: none;
 }
 
+.pair { --solid: var(--pair); --tint: var(--pair-tint); --edge: var(--pair-edge) }
+.trio { --solid: var(--trio); --tint: var(--trio-tint); --edge: var(--trio-edge) }
+
 .disc {
   fill: var(--tint);
   stroke: var(--edge);

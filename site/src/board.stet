@@ -63,6 +63,8 @@ view Choice(circle: Size, children: view()) {
     class="choice"
     class.known={play.game.is_known[circle]}
     class.given={play.game.puzzle.is_given[circle]}
+    class.pair={play.traced is some(equation) and equation.pair().has(circle)}
+    class.trio={play.traced is some(equation) and equation.trio.has(circle)}
     role="button"
     tabindex="0"
     aria-label="{full_name(circle)} {spoken_label(circle)}"

@@ -55,10 +55,11 @@ pub fn Game.blanks_in(self, equation: Equation) -> List<Size> {
   equation.circles().filter(circle => not @is_known[circle])
 }
 
+pub fn Game.is_open(self, equation: Equation) -> Bool { not @blanks_in(equation).is_empty() }
+
 // The equations that a circle is in and that still have a blank, with the fewest blanks first.
 pub fn Game.open_equations(self, circle: Int) -> List<Equation> {
-  open =
-    @puzzle.packing.equations.filter(it => it.weight(circle) != 0 and not @blanks_in(it).is_empty())
+  open = @puzzle.packing.equations.filter(it => it.has(circle) and @is_open(it))
   open.sorted_by(it => @blanks_in(it).size)
 }
 

@@ -33,6 +33,8 @@ pub fn Equation.pair(self) -> List<Size> { [@twin, @circle] }
 
 pub fn Equation.circles(self) -> List<Size> { [@twin, @circle, @trio.a, @trio.b, @trio.c] }
 
+pub fn Equation.has(self, circle: Int) -> Bool { @weight(circle) != 0 }
+
 // How many times a circle counts, when the equation is written as pair − 2 × trio = 0.
 pub fn Equation.weight(self, circle: Int) -> Int {
   if @trio.has(circle) { -2 } else if circle == @twin or circle == @circle { 1 } else { 0 }

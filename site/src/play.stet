@@ -1,6 +1,7 @@
 // The puzzle that's open, and what the player is doing with it.
 import storage
 import ./book { PuzzleNumber }
+import ./packing { Equation }
 import ./progress { Answer, Progress }
 import ./setter
 import ./verdict { judge }
@@ -20,18 +21,32 @@ pub live game = @attempt.replay(@puzzle)
 pub var selected: Size = @game.next_blank(0) else 0
 pub var draft = ""
 pub var reply: Reply? = none
+pub var pinned: List<Equation> = []
+var pointed_at: Equation? = none
 
 pub live can_answer = not @game.is_known[@selected]
+pub live pinned_elsewhere = @pinned.filter(it => not it.has(@selected) and @game.is_open(it))
+pub live listed = @game.open_equations(@selected) + @pinned_elsewhere
+
+// The equation whose circles are colored in the drawing.
+pub live traced = @listed.first_where(it => it == @pointed_at) else @listed.first()
 
 pub fn select(circle: Size) {
   if circle == @selected { return }
   @selected = circle
+  @pointed_at = none
   @draft = ""
   @reply = none
 }
 
 pub fn select_next_blank(direction: Int = 1) {
   select(@game.next_blank(@selected, direction) else return)
+}
+
+pub fn trace_equation(equation: Equation) { @pointed_at = equation }
+
+pub fn toggle_pin(equation: Equation) {
+  if @pinned.has(equation) { @pinned.retain(it => it != equation) } else { @pinned.push(equation) }
 }
 
 pub fn set_draft(text: Str) {

@@ -12,3 +12,12 @@ pub fn answer(tab: BrowserTab, letter: Str, typed: Str) {
 pub fn labels(tab: BrowserTab) -> Text { tab.texts(css(".board .bend")).join(" ") }
 
 pub fn reply(tab: BrowserTab) -> Text { tab.texts(css("#reply")).join("") }
+
+pub fn listed(tab: BrowserTab) -> List<Text> { tab.texts(css(".equation")) }
+
+// The letters of the circles that are colored as the pair, and then as the trio.
+pub fn traced(tab: BrowserTab) -> Text {
+  pair = tab.texts(css(".board .pair .letter")).join("")
+  trio = tab.texts(css(".board .trio .letter")).join("")
+  "{pair} around {trio}"
+}
