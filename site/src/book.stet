@@ -36,9 +36,9 @@ const recipes: List<Recipe> = [
   // Last digits
   recipe([-4, 9, 8, 9], circles: 7, digit_steps: 1, seed: 901),
   recipe([-6, 19, 15, 10], circles: 8, digit_steps: 1, seed: 1001),
-  recipe([-7, 17, 20, 12], circles: 9, digit_steps: 1, seed: 1100),
+  recipe([-7, 17, 20, 12], circles: 9, digit_steps: 1, seed: 1101),
   recipe([-8, 12, 25, 25], circles: 9, digit_steps: 1, seed: 1200),
-  recipe([-8, 24, 13, 21], circles: 10, digit_steps: 1, seed: 1300),
+  recipe([-8, 24, 13, 21], circles: 10, digit_steps: 1, seed: 1357),
   recipe([-9, 27, 26, 14], circles: 11, digit_steps: 1, seed: 1400),
   recipe([-9, 18, 22, 19], circles: 11, digit_steps: 1, seed: 1501),
   recipe([-10, 39, 35, 14], circles: 12, digit_steps: 1, seed: 1600),

@@ -31,6 +31,12 @@ pub fn Clue.fits(self, bend: Int) -> Bool {
   @low <= bend <= @high and (@last_digit is none or @last_digit == bend.abs() % 10)
 }
 
+// Every bend that fits, starting with the nearest to zero.
+pub fn Clue.candidates(self) -> List<Int> {
+  in_range = List.filled_by(@high - @low + 1, offset => @low + offset)
+  in_range.filter(bend => @fits(bend)).sorted_by(bend => bend.abs())
+}
+
 pub fn Clue.digit_count(self) -> Int { "{@high.abs()}".size }
 
 // The clue as a circle shows it, with a question mark for each hidden digit, as in "??7".

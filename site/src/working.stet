@@ -3,7 +3,6 @@ import ./game { Game }
 import ./notation { letter, signed }
 import ./packing { Equation }
 import ./steps { Link, Reason, Step }
-import ./verdict { describe }
 
 // A sentence, and the lines of arithmetic that go under it.
 pub data Passage { words: Text, lines: List<Text> = [] }
@@ -22,18 +21,9 @@ pub fn introduce(step: Step) -> Text {
 pub fn work_out(step: Step, game: Game) -> List<Passage> {
   match step.reason {
     :single(equation) => work_single(equation, step.target, game)
-    :digits(_, other) => [
-      Passage { words: "Put the blanks on one side.", lines: [tidy(step.reason, game)] },
-      Passage {
-        words: "{clue_of(step.target, game)}. {clue_of(other, game)}. Only one choice fits.",
-      },
-    ]
+    :digits(equation, other) => work_digits(equation, step.target, other, game)
     :linked(first, second, link) => work_linked(first, second, link, game)
   }
-}
-
-fn clue_of(circle: Int, game: Game) -> Text {
-  "{letter(circle)} {describe(game.puzzle.clues[circle])}"
 }
 
 fn work_single(equation: Equation, target: Int, game: Game) -> List<Passage> {
@@ -49,6 +39,24 @@ fn work_single(equation: Equation, target: Int, game: Game) -> List<Passage> {
   [
     Passage { words: "Add up what you know.", lines: [added] },
     Passage { words: "{advice} {name} by itself.", lines: ["{name} = {solved}"] },
+  ]
+}
+
+fn work_digits(equation: Equation, target: Int, other: Int, game: Game) -> List<Passage> {
+  divisor = if equation.trio.has(target) and equation.trio.has(other) { -2 } else { 1 }
+  line = tidy(:single(equation), game, divisor: divisor)
+
+  // The shorter number has fewer values to try.
+  clues = game.puzzle.clues
+  is_other_shorter = clues[other].digit_count() < clues[target].digit_count()
+  (tried, checked) = if is_other_shorter { (other, target) } else { (target, other) }
+  values = clues[tried].candidates().map(bend => signed(bend))
+  trial = "Try {letter(tried)} = {values[0]}, {values[1]}, …, {values[values.size - 1]}."
+  [
+    Passage { words: "Put the blanks on one side.", lines: [line] },
+    Passage {
+      words: "{trial} Only one makes {letter(checked)} fit its clue, {clues[checked].pattern()}.",
+    },
   ]
 }
 
@@ -74,7 +82,7 @@ fn work_linked(first: Equation, second: Equation, link: Link, game: Game) -> Lis
 }
 
 // An equation with its blanks on the left and one number on the right, such as "E − 2B = 60".
-fn tidy(reason: Reason, game: Game) -> Text {
+fn tidy(reason: Reason, game: Game, divisor: Int = 1) -> Text {
   var blanks = List<Int>(), right = 0
   for circle in 0..game.puzzle.size() {
     if game.label(circle) is some(bend) {
@@ -86,10 +94,10 @@ fn tidy(reason: Reason, game: Game) -> Text {
 
   var left = ""
   for circle in blanks.sorted_by(circle => reason.weight(circle) < 0) {
-    left.add(term(reason.weight(circle), letter(circle), is_first: left.is_empty()))
+    left.add(term(reason.weight(circle) / divisor, letter(circle), is_first: left.is_empty()))
   }
 
-  "{left} = {signed(right)}"
+  "{left} = {signed(right / divisor)}"
 }
 
 fn term(weight: Int, name: Str, is_first: Bool = false) -> Text {

@@ -67,3 +67,12 @@ test "every line of every hint is true, even after lucky guesses out of order" {
     expect game.is_solved()
   }
 }
+
+test "a last-digit hint says what to try" {
+  game = Game(make_puzzle(recipe_for(10)))
+  step = game.next_step(0) else panic("the puzzle isn't solved")
+  expect work_out(step, game) == [
+    Passage { words: "Put the blanks on one side.", lines: ["R + B = 9"] },
+    Passage { words: "Try R = −1, −2, …, −9. Only one makes B fit its clue, ?5." },
+  ]
+}
