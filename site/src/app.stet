@@ -3,6 +3,7 @@ import ./board { Board }
 import ./book
 import ./entry { Entry }
 import ./equations { EquationList, Rule }
+import ./hint { Hint }
 import ./play
 
 view Page() {
@@ -14,7 +15,12 @@ view Page() {
       <div class="panel">
         <Rule/>
         <Entry/>
-        <EquationList/>
+        <div>
+          <div aria-live="polite">
+            if play.hint is some(step) { <Hint step={step}/> }
+          </div>
+          if play.hint is none { <EquationList/> }
+        </div>
       </div>
     </main>
     <tooltips.Tooltips/>

@@ -1,4 +1,5 @@
 // Where the selected circle's bend is typed.
+import ./hint { HintButton }
 import ./notation { letter, signed }
 import ./play
 
@@ -31,6 +32,7 @@ pub view Entry() {
         on.keydown.up.prevent={play.select_next_blank(direction: -1)}
       />
       <button class="primary" disabled={not play.can_answer}>"Check"</button>
+      <HintButton/>
     </div>
     <p id="reply" role="status" class.good={play.reply?.is_good == true}>
       {play.reply?.text else ""}

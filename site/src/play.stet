@@ -1,12 +1,14 @@
 // The puzzle that's open, and what the player is doing with it.
 import storage
 import ./book { PuzzleNumber }
+import ./notation { signed }
 import ./packing { Equation }
 import ./progress { Answer, Progress }
 import ./setter
 import ./verdict { judge }
 
 pub data Reply { text: Text, is_good: Bool }
+pub type HintDepth = closed | equations | working | answer
 
 live saved = storage.slot("progress", Progress {})
 
@@ -22,11 +24,23 @@ pub var selected: Size = @game.next_blank(0) else 0
 pub var draft = ""
 pub var reply: Reply? = none
 pub var pinned: List<Equation> = []
+pub var hint_depth = HintDepth.closed
 var pointed_at: Equation? = none
+
+// A hint is always about the selected circle, so it goes if another tab fills that in.
+pub live hint = if @hint_depth != :closed
+    and @game.next_step(@selected) is some(step)
+    and step.target == @selected {
+  step
+} else {
+  none
+}
 
 pub live can_answer = not @game.is_known[@selected]
 pub live pinned_elsewhere = @pinned.filter(it => not it.has(@selected) and @game.is_open(it))
-pub live listed = @game.open_equations(@selected) + @pinned_elsewhere
+
+pub live listed =
+  @hint?.reason.equations() else (@game.open_equations(@selected) + @pinned_elsewhere)
 
 // The equation whose circles are colored in the drawing.
 pub live traced = @listed.first_where(it => it == @pointed_at) else @listed.first()
@@ -34,6 +48,7 @@ pub live traced = @listed.first_where(it => it == @pointed_at) else @listed.firs
 pub fn select(circle: Size) {
   if circle == @selected { return }
   @selected = circle
+  @hint_depth = :closed
   @pointed_at = none
   @draft = ""
   @reply = none
@@ -72,3 +87,20 @@ pub fn submit() {
 
   @reply = Reply { text, is_good: outcome is :right(_) }
 }
+
+pub fn ask_for_hint() {
+  step = @game.next_step(@selected) else return
+  select(step.target)
+  @hint_depth = :equations
+  puzzle_number = @number
+  @saved.change(it => it.note_hint(puzzle_number))
+}
+
+pub fn show_working() { @hint_depth = :working }
+
+pub fn show_answer() {
+  @hint_depth = :answer
+  set_draft(signed(@puzzle.packing.bends[@selected]))
+}
+
+pub fn close_hint() { @hint_depth = :closed }

@@ -6,7 +6,7 @@ import ./puzzle { Puzzle }
 pub data Answer { circle: Int, bend: Int }
 pub Answer is Json
 
-pub data Attempt { answers: List<Answer> = [], slips: u16 = 0 }
+pub data Attempt { answers: List<Answer> = [], slips: u16 = 0, was_helped: Bool = false }
 pub Attempt is Json
 
 // Saved answers are checked again like typed ones, so a damaged save can't put up a wrong label.
@@ -31,4 +31,8 @@ pub fn Progress.add_answer(edit self, number: Int, answer: Answer) {
 pub fn Progress.add_slip(edit self, number: Int) {
   edit attempt = @attempts.get_or_insert(number, Attempt {})
   attempt.slips = attempt.slips.saturating_add(1)
+}
+
+pub fn Progress.note_hint(edit self, number: Int) {
+  @attempts.get_or_insert(number, Attempt {}).was_helped = true
 }

@@ -1,0 +1,71 @@
+// The hint, which gives away a little more each time it's asked.
+import icons { Icon }
+import ./entry
+import ./equations { EquationButton }
+import ./notation { letter, signed }
+import ./play
+import ./steps { Step }
+import ./working { introduce, work_out }
+
+pub view HintButton() {
+  <button
+    type="button"
+    disabled={play.hint is not none}
+    on.click={
+      play.ask_for_hint()
+      entry.focus()
+    }
+  >
+    <Icon name={icons.lightbulb}/>"Hint"
+  </button>
+}
+
+pub view Hint(step: Step) {
+  <section class="hint" aria-label="Help with this step">
+    <header>
+      <h3>{introduce(step)}</h3>
+      <button
+        class="ghost icon small"
+        aria-label="Close the hint"
+        on.click={
+          play.close_hint()
+          entry.focus()
+        }
+      >
+        <Icon name={icons.x}/>
+      </button>
+    </header>
+    for equation in step.reason.equations() key equation.circle {
+      <EquationButton equation={equation}/>
+    }
+    if play.hint_depth != :equations { <Working step={step}/> }
+    match play.hint_depth {
+      :closed | :equations => <More on.press={play.show_working()}>"Show the working"</More>
+      :working => <More on.press={play.show_answer()}>"Show the answer"</More>
+      :answer => <p class="working answer">
+        "{letter(step.target)} = {signed(play.game.puzzle.packing.bends[step.target])}"
+      </p>
+    }
+  </section>
+}
+
+view Working(step: Step) {
+  for i, passage in work_out(step, play.game) key i {
+    <div>
+      <p class="words">{passage.words}</p>
+      for j, line in passage.lines key j { <p class="working">{line}</p> }
+    </div>
+  }
+}
+
+view More(children: view(), on.press) {
+  <button
+    class="small more"
+    on.click={
+      on.press()
+      entry.focus()
+    }
+  >
+    children()
+  </button>
+}
