@@ -24,3 +24,13 @@
 }
 
 h2, h3 { font-family: var(--font-math) }
+
+/* One color for each remainder that a packing's bends can leave. */
+.tone-0 { --tone: #f2b84b }
+.tone-1 { --tone: #5fbcc8 }
+.tone-2 { --tone: #ee8166 }
+.tone-3 { --tone: #f4e7c8 }
+.tone-4 { --tone: #93c47d }
+.tone-5 { --tone: #b69ae0 }
+.tone-6 { --tone: #f0a6b9 }
+.tone-7 { --tone: #7fa3e6 }

@@ -3,6 +3,7 @@ import ./board { Board }
 import ./book
 import ./entry { Entry }
 import ./equations { EquationList, Rule }
+import ./finale { Finale }
 import ./hint { Hint }
 import ./play
 
@@ -13,14 +14,7 @@ view Page() {
       <Heading/>
       <div class="stage"><Board/></div>
       <div class="panel">
-        <Rule/>
-        <Entry/>
-        <div>
-          <div aria-live="polite">
-            if play.hint is some(step) { <Hint step={step}/> }
-          </div>
-          if play.hint is none { <EquationList/> }
-        </div>
+        if play.is_solved { <Finale/> } else { <Workbench/> }
       </div>
     </main>
     <tooltips.Tooltips/>
@@ -32,6 +26,17 @@ view Heading() {
 
   <header class="heading">
     <h2>"Puzzle {play.number} " <span class="chapter">{@chapter.title}</span></h2>
-    <p class="remaining">"{play.game.blank_count()} to find"</p>
+    if not play.is_solved { <p class="remaining">"{play.game.blank_count()} to find"</p> }
   </header>
+}
+
+view Workbench() {
+  <Rule/>
+  <Entry/>
+  <div>
+    <div aria-live="polite">
+      if play.hint is some(step) { <Hint step={step}/> }
+    </div>
+    if play.hint is none { <EquationList/> }
+  </div>
 }

@@ -59,3 +59,6 @@ text {
 .bend { font-size: 84px; opacity: 0.62 }
 .known .bend { opacity: 1 }
 .given .bend { font-weight: 700 }
+.caption { fill: var(--muted-foreground); font-size: 30px; font-style: italic }
+
+.solved .choice { pointer-events: none }

@@ -4,41 +4,64 @@ import ./entry
 import ./layout { Disc }
 import ./notation { full_name, letter, signed }
 import ./packing { rim }
+import ./picture { Picture, scale }
 import ./play
+import ./unveiling
 import ./verdict { describe }
-
-// The rim's radius, in the drawing's units.
-const scale = 480.0
 
 // Large circles don't get labels to match, which would drown the small ones.
 const max_label_radius = 0.2
 
-pub view Board() {
-  live discs = layout.place(play.game.puzzle.packing.equations, play.sketch)
+// A label on a circle smaller than this would be hard to read even when zoomed in.
+const label_fineness = 110.0
 
-  <Zoomable label="The packing" key={play.number}>
-    <svg class="board" viewBox="-500 -500 1000 1000" role="group" aria-label="Circles">
-      <circle class="backdrop" r={scale}/>
-      <Rim/>
-      for circle, disc in @discs if circle != rim key circle {
-        <Choice circle={circle}>
-          <circle class="disc" cx={disc.x * scale} cy={disc.y * scale} r={disc.radius() * scale}/>
-          <circle
-            class="marker"
-            cx={disc.x * scale}
-            cy={disc.y * scale}
-            r={disc.radius() * scale * 0.97 - 3.0}
-          />
-          <Label
-            circle={circle}
-            x={disc.x}
-            y={disc.y}
-            radius={min(disc.radius(), max_label_radius)}
-          />
-        </Choice>
-      }
+pub view Board() {
+  <Zoomable label="The packing" key={(play.number, play.is_solved)}>
+    <svg
+      class="board"
+      class.solved={play.is_solved}
+      viewBox="-500 -500 1000 1000"
+      role={if play.is_solved { "img" } else { "group" }}
+      aria-label="Circles"
+    >
+      <circle class="backdrop" r={scale + 4.0}/>
+      if play.is_solved { <Solution/> } else { <Sketch/> }
     </svg>
   </Zoomable>
+}
+
+live pose = play.game.pose(play.sketch, unveiling.relaxed)
+
+view Sketch() {
+  live discs = layout.place(play.game.puzzle.packing.equations, @pose)
+
+  for circle, disc in @discs key circle {
+    <Choice circle={circle}>
+      if circle == rim { <Rim/> } else { <Inner circle={circle} disc={disc}/> }
+    </Choice>
+  }
+  <text class="caption" x="-412" y="480">"Not to scale"</text>
+}
+
+view Solution() {
+  <g class="choice known"><Rim/></g>
+  <g>
+    <Picture
+      gasket={unveiling.full_gasket}
+      pose={@pose}
+      fineness={unveiling.fineness}
+      kept={play.game.puzzle.size()}
+      label_fineness={label_fineness}
+    />
+  </g>
+}
+
+view Inner(circle: Size, disc: Disc) {
+  (x, y, radius) = (disc.x * scale, disc.y * scale, disc.radius() * scale)
+
+  <circle class="disc" cx={x} cy={y} r={radius}/>
+  <circle class="marker" cx={x} cy={y} r={radius * 0.97 - 3.0}/>
+  <Label circle={circle} x={disc.x} y={disc.y} radius={min(disc.radius(), max_label_radius)}/>
 }
 
 // The rim has no room inside for its label, so that hangs from it on a tag.

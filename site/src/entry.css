@@ -1,7 +1,7 @@
 .entry { display: grid; gap: 0.4rem; max-width: none }
 
 .answer { display: flex; align-items: center; gap: 0.5rem }
-.answer button { height: 2.9rem; padding-inline: 1rem }
+.answer :global(button) { height: 2.9rem; padding-inline: 1rem }
 
 .name, input { font: 1.7rem var(--font-math) }
 .name { flex: none; width: 2.9rem; white-space: nowrap }

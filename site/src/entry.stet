@@ -3,7 +3,9 @@ import ./hint { HintButton }
 import ./notation { letter, signed }
 import ./play
 
-pub fn focus() { Window.focus("bend") }
+pub fn focus() {
+  if not play.is_solved { Window.focus("bend") }
+}
 
 pub view Entry() {
   live label = play.game.label(play.selected)

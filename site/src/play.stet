@@ -19,6 +19,7 @@ live puzzle = setter.make_puzzle(@recipe)
 pub live sketch = setter.sketch_pose(@recipe.seed)
 pub live attempt = @saved.value.attempt(@number)
 pub live game = @attempt.replay(@puzzle)
+pub live is_solved = @game.is_solved()
 
 pub var selected: Size = @game.next_blank(0) else 0
 pub var draft = ""

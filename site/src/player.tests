@@ -1,7 +1,11 @@
 // Steps that the page tests share.
-import test_tabs { BrowserTab, css }
+import test_tabs { BrowserTab, css, wait }
 
-pub fn choose(tab: BrowserTab, letter: Str) { tab.click(css("#circle-{letter} .disc")) }
+pub fn choose(tab: BrowserTab, letter: Str) {
+  // With no time between them, two clicks on a circle are a double click, which zooms in.
+  wait(1s)
+  tab.click(css("#circle-{letter} .disc"))
+}
 
 pub fn answer(tab: BrowserTab, letter: Str, typed: Str) {
   choose(tab, letter)
@@ -20,4 +24,8 @@ pub fn traced(tab: BrowserTab) -> Text {
   pair = tab.texts(css(".board .pair .letter")).join("")
   trio = tab.texts(css(".board .trio .letter")).join("")
   "{pair} around {trio}"
+}
+
+pub fn solve_first_puzzle(tab: BrowserTab) {
+  for (letter, bend) in [("D", "10"), ("E", "7"), ("F", "19")] { answer(tab, letter, bend) }
 }

@@ -9,6 +9,8 @@ pub Answer is Json
 pub data Attempt { answers: List<Answer> = [], slips: u16 = 0, was_helped: Bool = false }
 pub Attempt is Json
 
+pub fn Attempt.is_flawless(self) -> Bool { @slips == 0 and not @was_helped }
+
 // Saved answers are checked again like typed ones, so a damaged save can't put up a wrong label.
 pub fn Attempt.replay(self, puzzle: Puzzle) -> Game {
   var game = Game(puzzle)

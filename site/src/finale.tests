@@ -1,0 +1,71 @@
+import test_tabs { BrowserTab, css, open_blank_tab, open_tab, wait }
+import ./player { answer, solve_first_puzzle }
+
+with test_tabs
+
+fn radius(tab: BrowserTab, selector: Str) -> F64 {
+  tab.attribute(css(selector), "r")?.to_float() else panic("the circle has no radius")
+}
+
+// The radii of the first puzzle's circles, from A to F, once it's solved.
+fn solved_radii(tab: BrowserTab) -> List<Text> {
+  List.filled_by(6, i => radius(tab, ".board .bead:nth-of-type({i + 1}) circle").to_fixed(1))
+}
+
+fn sketched_radii(tab: BrowserTab) -> List<Text> {
+  ["A", "B", "C", "D", "E", "F"].map(name => radius(tab, "#circle-{name} .disc").to_fixed(1))
+}
+
+// The rim's bend is -2 and its radius is 480, so these are 960 divided by 7, 6, 3, 10, 7 and 19.
+const true_radii: List<Text> = ["137.1", "160.0", "320.0", "96.0", "137.1", "50.5"]
+
+test "the sketch holds still until the last answer, and then relaxes to true sizes" {
+  tab = open_tab("/")
+  tab.set_frame_rate(4)
+  sketch = sketched_radii(tab)
+  answer(tab, "D", "10")
+  answer(tab, "E", "7")
+  wait(6s)
+  expect sketched_radii(tab) == sketch
+  answer(tab, "F", "19")
+  expect solved_radii(tab) == sketch
+  wait(6s)
+  expect solved_radii(tab) == true_radii
+  bends = tab.texts(css(".bead text")).filter_map(text => text.to_int()).sorted()
+  expect bends[..12] == [3, 6, 7, 7, 10, 10, 15, 15, 19, 19, 22, 22]
+}
+
+test "the slider takes over from the animation, and can go back to the sketch" {
+  tab = open_tab("/")
+  tab.set_frame_rate(4)
+  sketch = sketched_radii(tab)
+  solve_first_puzzle(tab)
+  wait(1s)
+  tab.type("How true to scale", "0")
+  wait(5s)
+  expect solved_radii(tab) == sketch
+}
+
+test "with reduced motion, the true picture comes at once, with its colors and its sums" {
+  tab = open_blank_tab()
+  tab.set_reduced_motion(true)
+  tab.visit("/")
+  solve_first_puzzle(tab)
+  expect solved_radii(tab) == true_radii
+  expect tab.is_visible("Solved, with no hints and no slips.")
+  expect tab.texts(css(".remainders li")) == ["3", "6", "7", "10", "15", "18", "19", "22"]
+  sevens = tab.texts(css(".bead .tone-2 + text")).filter_map(text => text.to_int())
+  expect sevens.has(31) and sevens.all(bend => bend % 24 == 7)
+  expect tab.texts(css(".remainders .tone-2")) == ["7"]
+  expect tab.texts(css(".identity")) == ["(−2 + 3 + 6 + 7)² = 196", "2 × (4 + 9 + 36 + 49) = 196"]
+}
+
+test "a wrong answer is one slip however often it's pressed, and a typing error is none" {
+  tab = open_tab("/")
+  answer(tab, "D", "20")
+  tab.click("Check")
+  answer(tab, "D", "1")
+  tab.click("Hint")
+  solve_first_puzzle(tab)
+  expect tab.is_visible("Solved, with some help and 1 slip.")
+}
