@@ -1,3 +1,6 @@
+import icons { Icon }
+import site
+import widgets/dialog
 import widgets/tooltips
 import ./board { Board }
 import ./book
@@ -6,10 +9,29 @@ import ./equations { EquationList, Rule }
 import ./finale { Finale }
 import ./hint { Hint }
 import ./play
+import ./progress { Attempt }
+import ./shelf { Shelf }
+
+const config = site.Config { base: "./" }
 
 view Page() {
+  var shows_shelf = false
+
   <div class="app">
-    <header class="masthead"><h1>"Numbers Between the Circles"</h1></header>
+    <header class="masthead">
+      <h1>"Numbers Between the Circles"</h1>
+      <button
+        class="ghost"
+        aria-label="Start over"
+        disabled={play.attempt == Attempt {}}
+        on.click={start_over()}
+      >
+        <Icon name={icons.rotate_ccw}/><span class="wide-only">"Start over"</span>
+      </button>
+      <button class="ghost" aria-label="Puzzles" on.click={@shows_shelf = true}>
+        <Icon name={icons.layout_grid}/><span class="wide-only">"Puzzles"</span>
+      </button>
+    </header>
     <main>
       <Heading/>
       <div class="stage"><Board/></div>
@@ -17,8 +39,20 @@ view Page() {
         if play.is_solved { <Finale/> } else { <Workbench/> }
       </div>
     </main>
+    if @shows_shelf { <Shelf on.close={@shows_shelf = false}/> }
+    <dialog.ConfirmDialog/>
     <tooltips.Tooltips/>
   </div>
+}
+
+action start_over() {
+  skip if running
+
+  number = play.number
+  detail = "This clears your answers to it, along with its slips, hints and star."
+  if await dialog.confirm("Start puzzle {number} over?", detail: detail, accept: "Clear it") {
+    play.start_over(number)
+  }
 }
 
 view Heading() {

@@ -21,3 +21,4 @@ h3 { margin: 0 0 0.15rem; font-size: 1.15rem }
 }
 
 .identity { margin: 0.3rem 0 0.3rem 1rem; font: 1.15rem var(--font-math) }
+.next { height: 2.9rem }

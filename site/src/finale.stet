@@ -8,6 +8,13 @@ import ./unveiling
 pub view Finale() {
   <section class="finale" aria-label="Solved" tabindex="-1" autofocus>
     <Score/>
+    if play.progress.next_unsolved(play.number) is some(next) {
+      <button class="primary next" on.click={play.go_to(next)}>
+        "Next puzzle"<Icon name={icons.arrow_right}/>
+      </button>
+    } else {
+      <p class="score">"You've revealed every packing in the book."</p>
+    }
     <Proportions/>
     <Remainders/>
     <Descartes/>

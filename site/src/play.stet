@@ -1,4 +1,5 @@
 // The puzzle that's open, and what the player is doing with it.
+import router
 import storage
 import ./book { PuzzleNumber }
 import ./notation { signed }
@@ -12,12 +13,14 @@ pub type HintDepth = closed | equations | working | answer
 
 live saved = storage.slot("progress", Progress {})
 
-pub var number: PuzzleNumber = 1
+pub live progress = @saved.value
+
+pub var number = number_to_open()
 
 live recipe = book.recipe_for(@number)
 live puzzle = setter.make_puzzle(@recipe)
 pub live sketch = setter.sketch_pose(@recipe.seed)
-pub live attempt = @saved.value.attempt(@number)
+pub live attempt = @progress.attempt(@number)
 pub live game = @attempt.replay(@puzzle)
 pub live is_solved = @game.is_solved()
 
@@ -46,8 +49,39 @@ pub live listed =
 // The equation whose circles are colored in the drawing.
 pub live traced = @listed.first_where(it => it == @pointed_at) else @listed.first()
 
+fn number_in_address() -> PuzzleNumber? { PuzzleNumber.of(try router.query("puzzle")?.to_int()) }
+
+fn number_to_open() -> PuzzleNumber { number_in_address() else @progress.next_unsolved(0) else 1 }
+
+// The address always names the open puzzle, so that links, reloads and Back all work.
+task follow_address {
+  restart on router.url
+
+  wanted = number_to_open()
+  if wanted != @number { open(wanted) }
+  if number_in_address() is none { router.replace("?puzzle={wanted}") }
+}
+
+pub fn go_to(wanted: PuzzleNumber) {
+  if wanted != @number { router.push("?puzzle={wanted}") }
+}
+
+fn open(wanted: PuzzleNumber) {
+  @number = wanted
+  @pinned = []
+  start_on(@game.next_blank(0) else 0)
+}
+
+pub fn start_over(puzzle_number: PuzzleNumber) {
+  @saved.change(it => it.forget(puzzle_number))
+  open(@number)
+}
+
 pub fn select(circle: Size) {
-  if circle == @selected { return }
+  if circle != @selected { start_on(circle) }
+}
+
+fn start_on(circle: Size) {
   @selected = circle
   @hint_depth = :closed
   @pointed_at = none
@@ -79,6 +113,7 @@ pub fn submit() {
   match outcome {
     :right(bend) => {
       @saved.change(it => it.add_answer(puzzle_number, Answer { circle, bend }))
+      if @is_solved { @saved.change(it => it.mark_solved(puzzle_number)) }
       @draft = ""
       select_next_blank()
     }

@@ -1,12 +1,19 @@
 // What's saved in the browser.
 import json { Json }
+import ./book { PuzzleNumber, puzzle_count }
 import ./game { Game }
 import ./puzzle { Puzzle }
 
 pub data Answer { circle: Int, bend: Int }
 pub Answer is Json
 
-pub data Attempt { answers: List<Answer> = [], slips: u16 = 0, was_helped: Bool = false }
+pub data Attempt {
+  answers: List<Answer> = [],
+  slips: u16 = 0,
+  was_helped: Bool = false,
+  is_solved: Bool = false,
+}
+
 pub Attempt is Json
 
 pub fn Attempt.is_flawless(self) -> Bool { @slips == 0 and not @was_helped }
@@ -37,4 +44,19 @@ pub fn Progress.add_slip(edit self, number: Int) {
 
 pub fn Progress.note_hint(edit self, number: Int) {
   @attempts.get_or_insert(number, Attempt {}).was_helped = true
+}
+
+pub fn Progress.mark_solved(edit self, number: Int) {
+  @attempts.get_or_insert(number, Attempt {}).is_solved = true
+}
+
+pub fn Progress.forget(edit self, number: Int) { _ = @attempts.swap_remove(number) }
+
+pub fn Progress.next_unsolved(self, after: Int) -> PuzzleNumber? {
+  for skipped in 0..puzzle_count {
+    number = PuzzleNumber((after + skipped) % puzzle_count + 1)
+    if not @attempt(number).is_solved { return number }
+  }
+
+  none
 }

@@ -1,0 +1,77 @@
+// The list of puzzles, where each one that's solved shows its true picture.
+import icons { Icon }
+import widgets/dialog
+import ./book { Chapter, PuzzleNumber, puzzle_count }
+import ./gasket { Gasket }
+import ./layout
+import ./packing { Packing }
+import ./picture { Picture }
+import ./play
+import ./progress { Attempt }
+import ./setter { sketch_pose }
+
+const thumbnail_fineness = 40
+
+pub view Shelf(on.close) {
+  live solved = Chapter.all.sum(
+    chapter => chapter.puzzles().count(number => play.progress.attempt(number).is_solved)
+  )
+
+  <dialog.Dialog class="shelf" aria-label="All the puzzles" on.close={on.close()}>
+    <header>
+      <h2>"{@solved} of {puzzle_count} packings revealed"</h2>
+      <button class="ghost icon" aria-label="Close" on.click={on.close()}>
+        <Icon name={icons.x}/>
+      </button>
+    </header>
+    for chapter in Chapter.all {
+      <section>
+        <h3>{chapter.title}</h3>
+        <p class="muted">{chapter.advice}</p>
+        <div class="tiles">
+          for number in chapter.puzzles() { <Tile number={number} on.open={on.close()}/> }
+        </div>
+      </section>
+    }
+  </dialog.Dialog>
+}
+
+view Tile(number: PuzzleNumber, on.open) {
+  live attempt = play.progress.attempt(number)
+
+  <button
+    class="plain tile"
+    aria-label="Puzzle {number}{standing(@attempt)}"
+    aria-current={number == play.number}
+    on.click={
+      play.go_to(number)
+      on.open()
+    }
+  >
+    if @attempt.is_solved {
+      <Thumbnail number={number}/>
+      if @attempt.is_flawless() { <span class="star"><Icon name={icons.star}/></span> }
+    } else {
+      <span class="cover" class.started={not @attempt.answers.is_empty()}>"{number}"</span>
+    }
+  </button>
+}
+
+fn standing(attempt: Attempt) -> Text {
+  if attempt.is_solved {
+    return if attempt.is_flawless() { ", solved with a star" } else { ", solved" }
+  }
+
+  if attempt.answers.is_empty() { "" } else { ", started" }
+}
+
+view Thumbnail(number: PuzzleNumber) {
+  live recipe = book.recipe_for(number)
+  live gasket = Gasket(Packing(@recipe.root), thumbnail_fineness)
+  live pose = layout.true_pose(@gasket.packing.bends, sketch_pose(@recipe.seed).rotation)
+
+  <svg class="thumbnail" viewBox="-500 -500 1000 1000" aria-hidden="true">
+    <circle class="backdrop" r="500"/>
+    <Picture gasket={@gasket} pose={@pose} fineness={F64(thumbnail_fineness)}/>
+  </svg>
+}
