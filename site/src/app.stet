@@ -7,6 +7,7 @@ import ./book
 import ./entry { Entry }
 import ./equations { EquationList, Rule }
 import ./finale { Finale }
+import ./guide { Guide }
 import ./hint { Hint }
 import ./play
 import ./progress { Attempt }
@@ -16,6 +17,7 @@ const config = site.Config { base: "./" }
 
 view Page() {
   var shows_shelf = false
+  var shows_guide = false
 
   <div class="app">
     <header class="masthead">
@@ -31,6 +33,9 @@ view Page() {
       <button class="ghost" aria-label="Puzzles" on.click={@shows_shelf = true}>
         <Icon name={icons.layout_grid}/><span class="wide-only">"Puzzles"</span>
       </button>
+      <button class="ghost" aria-label="How to play" on.click={@shows_guide = true}>
+        <Icon name={icons.circle_question_mark}/><span class="wide-only">"How to play"</span>
+      </button>
     </header>
     <main>
       <Heading/>
@@ -40,6 +45,7 @@ view Page() {
       </div>
     </main>
     if @shows_shelf { <Shelf on.close={@shows_shelf = false}/> }
+    if @shows_guide { <Guide on.close={@shows_guide = false}/> }
     <dialog.ConfirmDialog/>
     <tooltips.Tooltips/>
   </div>

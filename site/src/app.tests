@@ -9,3 +9,12 @@ test "the first screen shows the givens, and a clue in each blank" {
   expect tab.texts(css(".board .bend")) == ["−2", "7", "6", "3", "?0", "?", "?9"]
   expect tab.is_visible("3 to find")
 }
+
+test "reading the guide leaves a half-typed answer alone" {
+  tab = open_tab("/")
+  tab.type("Bend of D", "1")
+  tab.click("How to play")
+  expect tab.is_visible("2 + 6 = 2 × (−1 + 2 + 3)")
+  tab.press("escape")
+  expect tab.count(css("dialog")) == 0 and tab.value("Bend of D") == "1"
+}

@@ -9,8 +9,8 @@ pub type PuzzleNumber = Int where 1 <= it <= puzzle_count
 
 pub table Chapter | title: Str      | advice: Str {
   one_equation    | "One equation"  | "Look for an equation with just one blank."
-  last_digits     | "Last digits"   | "An equation with two blanks may have only one answer that fits both clues."
-  two_equations   | "Two equations" | "Add or subtract two equations, so that the blanks they share drop out."
+  last_digits     | "Last digits"   | "With two blanks, only one answer may fit both clues."
+  two_equations   | "Two equations" | "Combine two equations so that shared blanks drop out."
   all_together    | "All together"  | "These need both linked equations and last digits."
 }
 

@@ -5,7 +5,8 @@
 .rule b { padding: 0 0.45em 0.08em; border-radius: 1em; background: var(--solid) }
 
 section { display: grid; gap: 0.3rem }
-h3 { margin: 0 0 0.15rem; font-size: 1.1rem }
+h3 { margin: 0; font-size: 1.15rem }
+.advice { margin: -0.25rem 0 0.25rem; font-size: 0.93em }
 
 .line { display: flex; align-items: center; gap: 0.25rem }
 

@@ -1,13 +1,19 @@
 // Equations, written with the same colors that the drawing gives their circles.
 import icons { Icon }
+import ./book
 import ./notation { letter, signed }
 import ./packing { Equation }
 import ./play
 
 pub view Rule() {
   <p class="rule">
-    "Take any " <b class="trio">"trio"</b> " of touching circles. The " <b class="pair">"pair"</b>
-    " that touch all three have bends that add up to twice the trio's sum."
+    "Find each circle's "
+    <i>"bend"</i>
+    ", a number that grows as the circle shrinks. For any touching "
+    <b class="trio">"trio"</b>
+    ", the "
+    <b class="pair">"pair"</b>
+    " that touch all three total twice the trio's sum."
   </p>
 }
 
@@ -17,6 +23,7 @@ pub view EquationList() {
       "Equations with " <i>{letter(play.selected)}</i>
       if not play.pinned_elsewhere.is_empty() { ", and those you pinned" }
     </h3>
+    <p class="advice muted">{book.chapter_of(play.number).advice}</p>
     for equation in play.listed key equation.circle {
       <div class="line"><EquationButton equation={equation}/><Pin equation={equation}/></div>
     }
