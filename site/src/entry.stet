@@ -1,7 +1,10 @@
 // Where the selected circle's bend is typed.
+import icons { Icon }
 import ./hint { HintButton }
 import ./notation { letter, signed }
 import ./play
+
+const max_length = 5
 
 pub fn focus() {
   if not play.is_solved { Window.focus("bend") }
@@ -25,7 +28,9 @@ pub view Entry() {
         aria-describedby="reply"
         aria-invalid={play.reply?.is_good == false}
         autocomplete="off"
-        maxlength="5"
+        autofocus
+        inputmode="none"
+        maxlength={max_length}
         readonly={not play.can_answer}
         placeholder={play.game.puzzle.clues[play.selected].pattern()}
         value={if @label is some(bend) { signed(bend) } else { play.draft }}
@@ -39,5 +44,32 @@ pub view Entry() {
     <p id="reply" role="status" class.good={play.reply?.is_good == true}>
       {play.reply?.text else ""}
     </p>
+    <Keypad/>
   </form>
+}
+
+// A phone's own keyboard would cover the drawing, and its number pad may have no minus sign.
+view Keypad() {
+  <fieldset class="keypad" aria-label="Keypad" disabled={not play.can_answer}>
+    for digit in 1..=5 { <Key symbol="{digit}"/> }
+    <button type="button" aria-label="Delete" on.click={delete_last()}>
+      <Icon name={icons.delete}/>
+    </button>
+    for digit in [6, 7, 8, 9, 0] { <Key symbol="{digit}"/> }
+    <Key symbol="−"/>
+  </fieldset>
+}
+
+view Key(symbol: Str) {
+  fn press() {
+    if play.draft.char_count() < max_length { play.set_draft(play.draft + symbol) }
+  }
+
+  <button type="button" on.click={press()}>{symbol}</button>
+}
+
+fn delete_last() {
+  var draft = copy play.draft
+  _ = draft.pop()
+  play.set_draft(draft)
 }

@@ -1,4 +1,4 @@
-import test_tabs { css, open_tab }
+import test_tabs { css, open_blank_tab, open_tab }
 import ./player { answer, choose, labels, reply }
 
 with test_tabs
@@ -75,4 +75,19 @@ test "the puzzle can be played when the browser won't save" {
   answer(tab, "D", "10")
   answer(tab, "E", "7")
   expect labels(tab) == "−2 7 6 3 10 7 ?9"
+}
+
+test "on a phone, the page fits and the keypad can answer for the rim" {
+  tab = open_blank_tab()
+  tab.add_touch_screen()
+  tab.resize(360, 740)
+  tab.visit("/?puzzle=32")
+  tab.tap(css("#circle-R .disc"))
+  for key in ["1", "5", "Check"] { tab.tap(key) }
+
+  expect reply(tab) == "The rim encloses the others, so its bend is negative."
+  for key in ["−", "Delete", "Delete", "Delete", "Delete", "−", "1", "5", "Check"] { tab.tap(key) }
+
+  expect reply(tab) == "Yes, R is −15."
+  expect not tab.overflows_horizontally(css("html"))
 }

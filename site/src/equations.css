@@ -37,3 +37,8 @@ h3 { margin: 0; font-size: 1.15rem }
 .pin { flex: none; color: var(--muted-foreground) }
 .pin[aria-pressed="true"] { color: var(--foreground) }
 .pin[aria-pressed="true"] :global(svg) { fill: currentColor }
+
+/* On a phone, the equations go right under the drawing. */
+@media (max-width: 56rem) {
+  .rule { order: 1; font-size: 1.1rem }
+}
