@@ -9,6 +9,8 @@
 
   --background: light-dark(#faf6ee, #16171d);
   --secondary: var(--known);
+  --popover: var(--blank);
+  --card: var(--blank);
   --line: light-dark(#5c5548, #8f93a6);
   --gap-color: light-dark(#3a3731, #0b0c10);
   --blank: light-dark(#fffdf8, #1d1f27);

@@ -26,6 +26,10 @@ main {
 
 .stage { grid-area: stage; position: sticky; top: 1rem }
 
+/* In a row, the zoom buttons would cover circles on a phone. In an L, they fit the corner. */
+.stage :global(div:has(> button)) { display: grid; grid-template-columns: auto auto; right: 0; bottom: 0; gap: 2px }
+.stage :global(button:first-of-type) { grid-column: 2 }
+
 .panel { grid-area: panel; display: flex; flex-direction: column; gap: 0.9rem }
 
 .heading {

@@ -20,7 +20,7 @@ view Page() {
   var shows_guide = false
 
   <div class="app">
-    <header class="masthead">
+    <header id="top" class="masthead">
       <h1>"Numbers Between the Circles"</h1>
       <button
         class="ghost"
@@ -49,6 +49,14 @@ view Page() {
     <dialog.ConfirmDialog/>
     <tooltips.Tooltips/>
   </div>
+}
+
+// A phone may have been scrolled down to the equations, where the drawing's change would be missed.
+task show_the_drawing {
+  restart on play.number, play.is_solved
+
+  await next_draw()
+  Window.scroll_into_view("top")
 }
 
 action start_over() {

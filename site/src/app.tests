@@ -1,4 +1,5 @@
-import test_tabs { css, open_tab }
+import test_tabs { css, open_blank_tab, open_tab, wait }
+import ./player { answer }
 
 with test_tabs
 
@@ -17,4 +18,24 @@ test "reading the guide leaves a half-typed answer alone" {
   expect tab.is_visible("2 + 6 = 2 × (−1 + 2 + 3)")
   tab.press("escape")
   expect tab.count(css("dialog")) == 0 and tab.value("Bend of D") == "1"
+}
+
+test "on a phone, a hint isn't hidden by the keypad, and the ending isn't scrolled away" {
+  tab = open_blank_tab()
+  tab.add_touch_screen()
+  tab.resize(360, 740)
+  tab.visit("/")
+  answer(tab, "D", "10")
+  answer(tab, "E", "7")
+  expect tab.bounding_box(css("h1")).y >= 0.0
+  for button in ["Hint", "Show the working", "Show the answer"] {
+    tab.tap(button)
+    wait(1s)
+    hint = tab.bounding_box(css(".hint"))
+    expect hint.y + hint.height <= tab.bounding_box(css(".entry")).y
+  }
+
+  tab.tap("Check")
+  wait(200ms)
+  expect tab.bounding_box(css(".board.solved")).y >= 0.0
 }

@@ -62,3 +62,11 @@ text {
 .caption { fill: var(--muted-foreground); font-size: 30px; font-style: italic }
 
 .solved .choice { pointer-events: none }
+
+@media (prefers-reduced-motion: no-preference) {
+  .board:not(.solved) .known:not(.given) .bend { animation: land 0.45s ease-out }
+}
+
+@keyframes land {
+  from { opacity: 0; scale: 1.6 }
+}

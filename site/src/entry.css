@@ -7,7 +7,9 @@
 .name { flex: none; width: 2.9rem; white-space: nowrap }
 input { flex: 1; width: 0; min-width: 0; height: 2.9rem }
 
-#reply { min-height: 1.5em; margin: 0; color: var(--wrong); font-size: 0.93em }
+/* This keeps the equations from jumping when a reply comes and goes. */
+.reply-room { min-height: 1.4em }
+#reply { margin: 0; color: var(--wrong); font-size: 0.93em }
 #reply.good { color: var(--right) }
 
 .keypad { display: none; grid-template-columns: repeat(6, 1fr); gap: 0.3rem; margin: 0; padding: 0; border: 0 }

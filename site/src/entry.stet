@@ -41,9 +41,11 @@ pub view Entry() {
       <button class="primary" disabled={not play.can_answer}>"Check"</button>
       <HintButton/>
     </div>
-    <p id="reply" role="status" class.good={play.reply?.is_good == true}>
-      {play.reply?.text else ""}
-    </p>
+    <div class="reply-room">
+      <p id="reply" role="status" class.good={play.reply?.is_good == true}>
+        {play.reply?.text else ""}
+      </p>
+    </div>
     <Keypad/>
   </form>
 }

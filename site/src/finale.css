@@ -1,8 +1,9 @@
-.finale { display: grid; gap: 1.1rem; outline: none }
+.finale { display: grid; gap: 1.1rem }
 p { margin: 0 }
 h3 { margin: 0 0 0.15rem; font-size: 1.15rem }
 
 .score { display: flex; align-items: center; gap: 0.5rem; font: 1.35rem var(--font-math) }
+.score:focus { outline: none }
 .score :global(svg) { color: var(--trio-edge); fill: currentColor }
 
 .slider { display: flex; align-items: center; gap: 0.75rem; margin-top: 0.5rem; font: italic 1.1rem var(--font-math) }

@@ -6,7 +6,7 @@ import ./play
 import ./unveiling
 
 pub view Finale() {
-  <section class="finale" aria-label="Solved" tabindex="-1" autofocus>
+  <section class="finale" aria-label="Solved">
     <Score/>
     if play.progress.next_unsolved(play.number) is some(next) {
       <button class="primary next" on.click={play.go_to(next)}>
@@ -30,7 +30,7 @@ view Score() {
 
   live help = if play.attempt.was_helped { "some help" } else { "no hints" }
 
-  <p class="score">
+  <p class="score" tabindex="-1" autofocus>
     if play.attempt.is_flawless() { <Icon name={icons.star}/> }
     "Solved, with {@help} and {@slips}."
   </p>

@@ -21,7 +21,15 @@ pub view HintButton() {
 }
 
 pub view Hint(step: Step) {
-  <section class="hint" aria-label="Help with this step">
+  // On a phone, the keypad would otherwise cover whatever has just been added.
+  task stay_in_view {
+    restart on play.hint_depth
+
+    await next_draw()
+    Window.scroll_into_view("hint")
+  }
+
+  <section id="hint" class="hint" aria-label="Help with this step">
     <header>
       <h3>{introduce(step)}</h3>
       <button

@@ -14,7 +14,7 @@ pub fn introduce(step: Step) -> Text {
     :single(_) => "{name} is the only blank in this equation."
     :digits(_, other) =>
       "{name} and {letter(other)} are both blank here, but their clues settle it."
-    :linked(_, _, _) => "These two equations are linked. Together they give {name}."
+    :linked(_, _, _) => "These two linked equations give {name}."
   }
 }
 
@@ -74,10 +74,7 @@ fn work_linked(first: Equation, second: Equation, link: Link, game: Game) -> Lis
       words: "In each, put the blanks on one side.",
       lines: [tidy(:single(first), game), tidy(:single(second), game)],
     },
-    Passage {
-      words: "{operation}, to get rid of {dropped.join(" and ")}.",
-      lines: [tidy(sum, game)],
-    },
+    Passage { words: "{operation}, to get rid of {listing(dropped)}.", lines: [tidy(sum, game)] },
   ]
 }
 
@@ -112,4 +109,8 @@ fn term(weight: Int, name: Str, is_first: Bool = false) -> Text {
 
 fn plus(number: Int) -> Text {
   if number < 0 { "− {-number}" } else { "+ {number}" }
+}
+
+fn listing(names: [Text]) -> Text {
+  if names.size <= 2 { names.join(" and ") } else { "{names[0]}, {listing(names[1..])}" }
 }
