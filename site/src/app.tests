@@ -39,3 +39,9 @@ test "on a phone, a hint isn't hidden by the keypad, and the ending isn't scroll
   wait(200ms)
   expect tab.bounding_box(css(".board.solved")).y >= 0.0
 }
+
+test "random use never breaks the page" {
+  set_time_limit(2m)
+  tab = open_tab("/?puzzle={each(1, 10, 32)}")
+  tab.run_random_steps(80)
+}

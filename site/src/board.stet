@@ -66,13 +66,11 @@ view Inner(circle: Size, disc: Disc) {
 
 // The rim has no room inside for its label, so that hangs from it on a tag.
 view Rim() {
-  <Choice circle={rim}>
-    <circle class="ring" r={scale + 8.0}/>
-    <path class="ring" d="M -345 -345 L -400 -400"/>
-    <rect class="disc" x="-492" y="-484" width="136" height="104" rx="18"/>
-    <rect class="marker" x="-486" y="-478" width="124" height="92" rx="13"/>
-    <Label circle={rim} x={-424.0 / scale} y={-430.0 / scale} radius={0.125}/>
-  </Choice>
+  <circle class="ring" r={scale + 8.0}/>
+  <path class="ring" d="M -345 -345 L -400 -400"/>
+  <rect class="disc" x="-492" y="-484" width="136" height="104" rx="18"/>
+  <rect class="marker" x="-486" y="-478" width="124" height="92" rx="13"/>
+  <Label circle={rim} x={-424.0 / scale} y={-430.0 / scale} radius={0.125}/>
 }
 
 view Choice(circle: Size, children: view()) {

@@ -1,5 +1,5 @@
 import test_tabs { css, open_tab }
-import ./player { answer, choose, labels, listed }
+import ./player { answer, choose, labels, listed, traced }
 
 with test_tabs
 
@@ -34,4 +34,41 @@ test "a hint goes when another tab fills its circle, and doesn't give the next o
   first.click("Show the working")
   answer(second, "D", "10")
   expect first.count(css(".hint")) == 0 and not first.is_disabled("Hint")
+}
+
+test "a hint shows both of two linked equations, and traces either" {
+  tab = open_tab("/?puzzle=32")
+  tab.click("Hint")
+  expect tab.is_visible("These two linked equations give F.")
+  expect listed(tab) == ["A + 88 = 2 × (R + 33 + C)", "A + 168 = 2 × (R + C + F)"]
+  expect traced(tab) == "AE around RBC"
+  tab.focus(css(".equation + .equation"))
+  expect traced(tab) == "AM around RCF"
+  tab.click("Show the working")
+  expect tab.texts(css(".working")) == ["A − 2R − 2C = −22", "A − 2R − 2C − 2F = −168", "2F = 146"]
+  expect tab.is_visible("Subtract the second from the first, to get rid of A, R and C.")
+}
+
+test "a hint doubles an equation where subtracting wouldn't do" {
+  tab = open_tab("/?puzzle=17")
+  choose(tab, "C")
+  tab.click("Hint")
+  tab.click("Show the working")
+  expect tab.texts(css(".working")) == ["B − 2C = −32", "C − 2B = −20", "−3C = −84"]
+  expect tab.is_visible("Double the first and add the second, to get rid of B.")
+}
+
+test "hints alone lead through the whole book" {
+  set_time_limit(3m)
+  tab = open_tab("/")
+  for number in 1..=32 {
+    if number > 1 { tab.click("Next puzzle") }
+    for _ in 0..tab.count(css(".choice:not(.known)")) {
+      for button in ["Hint", "Show the working", "Show the answer", "Check"] { tab.click(button) }
+    }
+
+    expect tab.is_visible("Solved, with some help and no slips.")
+  }
+
+  expect tab.is_visible("You've revealed every packing in the book.")
 }

@@ -1,0 +1,33 @@
+import test_tabs { BrowserTab, css, open_tab }
+import ./player { choose }
+
+with test_tabs
+
+// Reads a circle's center and radius from the drawing. The rim's radius counts as negative.
+fn drawn(tab: BrowserTab, name: Str) -> List<F64> {
+  if name == "R" { return [0.0, 0.0, -480.0] }
+  ["cx", "cy", "r"].filter_map(part => tab.attribute(css("#circle-{name} .disc"), part)?.to_float())
+}
+
+test "the circles that are colored as a trio are drawn touching each other and the pair" {
+  tab = open_tab("/?puzzle=28")
+  for name in tab.texts(css(".board .letter")) {
+    choose(tab, name)
+    trio = tab.texts(css(".board .trio .letter")).map(it => drawn(tab, it))
+    five = trio + tab.texts(css(".board .pair .letter")).map(it => drawn(tab, it))
+    expect trio.size == 3 and five.size == 5
+    for i, p in trio {
+      for q in five[i + 1..] {
+        expect (p[0] - q[0]).hypot(p[1] - q[1]).is_near((p[2] + q[2]).abs(), 1e-6)
+      }
+    }
+  }
+}
+
+test "a screen reader hears a given's bend, and only the clue of a blank" {
+  tab = open_tab("/")
+  expect tab.count(css(".board [role=button]")) == 7
+  for label in ["Rim R is −2", "Circle E has 1 digit", "Circle F has 2 digits and ends in 9"] {
+    expect tab.is_visible(label)
+  }
+}
