@@ -27,7 +27,14 @@ main {
 .stage { grid-area: stage; position: sticky; top: 1rem }
 
 /* In a row, the zoom buttons would cover circles on a phone. In an L, they fit the corner. */
-.stage :global(div:has(> button)) { display: grid; grid-template-columns: auto auto; right: 0; bottom: 0; gap: 2px }
+.stage :global(div:has(> button)) {
+  display: grid;
+  grid-template-columns: auto auto;
+  right: 0;
+  bottom: 0;
+  gap: 2px;
+}
+
 .stage :global(button:first-of-type) { grid-column: 2 }
 
 .panel { grid-area: panel; display: flex; flex-direction: column; gap: 0.9rem }
@@ -40,7 +47,15 @@ main {
 }
 
 h2 { margin: 0; font-size: 1.9rem }
-.chapter { margin-left: 0.4rem; color: var(--muted-foreground); font-size: 0.62em; font-style: italic; font-weight: 400 }
+
+.chapter {
+  margin-left: 0.4rem;
+  color: var(--muted-foreground);
+  font-size: 0.62em;
+  font-style: italic;
+  font-weight: 400;
+}
+
 .remaining { margin: 0; color: var(--muted-foreground) }
 
 @media (max-width: 56rem) {

@@ -12,8 +12,22 @@ input { flex: 1; width: 0; min-width: 0; height: 2.9rem }
 #reply { margin: 0; color: var(--wrong); font-size: 0.93em }
 #reply.good { color: var(--right) }
 
-.keypad { display: none; grid-template-columns: repeat(6, 1fr); gap: 0.3rem; margin: 0; padding: 0; border: 0 }
-.keypad button { min-width: 0; height: 2.6rem; padding: 0; font: 1.3rem var(--font-math); touch-action: manipulation }
+.keypad {
+  display: none;
+  grid-template-columns: repeat(6, 1fr);
+  gap: 0.3rem;
+  margin: 0;
+  padding: 0;
+  border: 0;
+}
+
+.keypad button {
+  min-width: 0;
+  height: 2.6rem;
+  padding: 0;
+  font: 1.3rem var(--font-math);
+  touch-action: manipulation;
+}
 
 @media (any-pointer: coarse) {
   .keypad { display: grid }

@@ -6,10 +6,24 @@ h3 { margin: 0 0 0.15rem; font-size: 1.15rem }
 .score:focus { outline: none }
 .score :global(svg) { color: var(--trio-edge); fill: currentColor }
 
-.slider { display: flex; align-items: center; gap: 0.75rem; margin-top: 0.5rem; font: italic 1.1rem var(--font-math) }
+.slider {
+  display: flex;
+  align-items: center;
+  gap: 0.75rem;
+  margin-top: 0.5rem;
+  font: italic 1.1rem var(--font-math);
+}
+
 .slider input { flex: 1; min-width: 0 }
 
-.remainders { display: flex; flex-wrap: wrap; gap: 0.3rem; margin: 0.5rem 0 0; padding: 0; list-style: none }
+.remainders {
+  display: flex;
+  flex-wrap: wrap;
+  gap: 0.3rem;
+  margin: 0.5rem 0 0;
+  padding: 0;
+  list-style: none;
+}
 
 .remainders li {
   width: 2.3rem;

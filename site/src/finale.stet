@@ -41,7 +41,8 @@ view Proportions() {
 
   <div>
     <p>
-      "In its true proportions, each circle's radius is 1 divided by its bend. The same rule goes on filling the gaps with whole numbers forever."
+      "In its true proportions, each circle's radius is 1 divided by its bend. "
+      "The same rule goes on filling the gaps with whole numbers forever."
     </p>
     <div class="slider">
       <span>"Sketch"</span>
@@ -78,7 +79,8 @@ view Descartes() {
   <div>
     <h3>"Where the rule comes from"</h3>
     <p>
-      "In 1643, Descartes found that when four circles all touch, their bends' sum squared is twice the sum of their squares."
+      "In 1643, Descartes found that when four circles all touch, "
+      "their bends' sum squared is twice the sum of their squares."
     </p>
     <p class="identity">"({@bends})² = {@four.sum() * @four.sum()}"</p>
     <p class="identity">"2 × ({@squares}) = {2 * @four.sum(bend => bend * bend)}"</p>

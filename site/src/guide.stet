@@ -16,20 +16,24 @@ pub view Guide(on.close) {
         <p>
           "A circle's "
           <b>"bend"</b>
-          " is 1 divided by its radius, so it grows as the circle shrinks. The rim curves round the others, so its bend is negative."
+          " is 1 divided by its radius, so it grows as the circle shrinks. "
+          "The rim curves round the others, so its bend is negative."
         </p>
         <p>
-          "For any trio of touching circles, two others touch all three. That pair's bends total twice the trio's sum."
+          "For any trio of touching circles, two others touch all three. "
+          "That pair's bends total twice the trio's sum."
         </p>
         <p class="sum">"2 + 6 = 2 × (−1 + 2 + 3)"</p>
       </div>
     </div>
     <p>
-      "Find every blank. The sketch isn't to scale, so go by the numbers. In a clue, each ? hides one digit, so ??7 could be 107 but not 17."
+      "Find every blank. The sketch isn't to scale, so go by the numbers. "
+      "In a clue, each ? hides one digit, so ??7 could be 107 but not 17."
     </p>
     <Techniques/>
     <p class="muted">
-      "Choose a circle, type its bend and press Enter. ↑ and ↓ move between the blanks. Solve a puzzle with no hints and no slips to earn a star."
+      "Choose a circle, type its bend and press Enter. ↑ and ↓ move between the blanks. "
+      "Solve a puzzle with no hints and no slips to earn a star."
     </p>
   </dialog.Dialog>
 }

@@ -83,6 +83,7 @@ spec fn is_stuck(route: [Step], known: [Bool]) -> Bool {
   every step in route { not can_take(step, known) or known[step.target] }
 }
 
+// Whoever knows all that a route starts from, and can take none of its steps, has finished it.
 proof fn stuck_only_at_the_end(route: [Step], start: [Bool], known: [Bool]) {
   require finishes(route, start) and includes(known, start)
   claim if is_stuck(route, known) {

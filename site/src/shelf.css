@@ -7,7 +7,15 @@ p { margin: 0 0 0.6rem }
 
 .tiles { display: grid; grid-template-columns: repeat(8, 1fr); gap: 0.8rem }
 
-.tile { position: relative; display: block; height: auto; padding: 0; border-radius: 50%; transition: scale 0.15s }
+.tile {
+  position: relative;
+  display: block;
+  height: auto;
+  padding: 0;
+  border-radius: 50%;
+  transition: scale 0.15s;
+}
+
 .tile:hover { scale: 1.06 }
 .tile[aria-current="true"] { box-shadow: 0 0 0 2px var(--background), 0 0 0 4px var(--pair-edge) }
 

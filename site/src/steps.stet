@@ -116,8 +116,7 @@ fn step_to(target: Size, reason: Reason, packing: Packing, clues: [Clue]) -> Ste
   Step { target, reason, needs }
 }
 
-// Tries each wrong bend that the target's clue allows, to see if the other blank could make up for
-// it.
+// Tries each wrong bend that the target's clue allows, in case the other blank can make up for it.
 fn clues_settle(
   equation: Equation,
   target: Size,
