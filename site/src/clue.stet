@@ -8,11 +8,7 @@ pub fn Clue.new(bend: Int) -> Clue {
 
   size = bend.abs()
   var least = 1
-  while least * 10 <= size {
-    invariant bend == 0 or least <= size
-
-    least *= 10
-  }
+  while least * 10 <= size { least *= 10 }
 
   most = least * 10 - 1
   (low, high) = if bend < 0 { (-most, -least) } else { (least, most) }

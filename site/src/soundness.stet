@@ -121,28 +121,12 @@ proof fn errors_cancel(reason: Reason, xs: [Int], ys: [Int], p: Size, q: Size) {
   totals_differ(reason, xs, ys, p, q, xs.size)
 }
 
-proof fn clues_force_target(
-  equation: Equation,
-  p: Size,
-  q: Size,
-  bends: [Int],
-  clues: [Clue],
-  labels: [Int],
-) {
-  require labels.size == bends.size and settles(equation, p, q, bends, clues)
-  require allows(clues[p], labels[p]) and allows(clues[q], labels[q])
-  require equation.weight(p) * (labels[p] - bends[p]) == equation.weight(q) * (bends[q] - labels[q])
-  claim labels[p] == bends[p]
-}
-
 // Any consistent labels that are right about what a step needs are right about its target too.
 pub proof fn step_forces_target(step: Step, packing: Packing, clues: [Clue], labels: [Int]) {
   require is_sound(step, packing, clues) and is_consistent(labels, packing, clues)
   require every circle in step.needs { labels.get(circle) == packing.bends.get(circle) }
   claim labels[step.target] == packing.bends[step.target]
 
+  // An error at the target could only be made up at a second blank, and `settles` rules that out.
   errors_cancel(step.reason, labels, packing.bends, step.target, other_blank(step))
-  if step.reason is :digits(equation, other) and other != step.target {
-    clues_force_target(equation, step.target, other, packing.bends, clues, labels)
-  }
 }

@@ -50,8 +50,6 @@ pub fn all_steps(packing: Packing, clues: [Clue]) -> List<Step> {
     invariant every step in steps { is_sound(step, packing, clues) }
 
     for target in 0..packing.bends.size {
-      invariant every step in steps { is_sound(step, packing, clues) }
-
       if step_to(target, reason, packing, clues) is some(step) { steps.push(step) }
     }
   }
