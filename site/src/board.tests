@@ -31,3 +31,13 @@ test "a screen reader hears a given's bend, and only the clue of a blank" {
     expect tab.is_visible(label)
   }
 }
+
+test "each label is in the middle of its own circle, and is narrower than it" {
+  tab = open_tab("/?puzzle=32")
+  for name in tab.texts(css(".board .letter")) {
+    disc = tab.bounding_box(css("#circle-{name} .disc"))
+    label = tab.bounding_box(css("#circle-{name} .bend"))
+    expect disc.x < label.x and label.x + label.width < disc.x + disc.width
+    expect label.y < disc.y + disc.height / 2.0 < label.y + label.height
+  }
+}

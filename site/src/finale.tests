@@ -3,9 +3,11 @@ import ./player { answer, solve_first_puzzle }
 
 with test_tabs
 
-fn radius(tab: BrowserTab, selector: Str) -> F64 {
-  tab.attribute(css(selector), "r")?.to_float() else panic("the circle has no radius")
+fn measure(tab: BrowserTab, selector: Str, attribute: Str) -> F64 {
+  tab.attribute(css(selector), attribute)?.to_float() else panic("that isn't a number")
 }
+
+fn radius(tab: BrowserTab, selector: Str) -> F64 { measure(tab, selector, "r") }
 
 // The radii of the first puzzle's circles, from A to F, once it's solved.
 fn solved_radii(tab: BrowserTab) -> List<Text> {
@@ -68,4 +70,20 @@ test "a wrong answer is one slip however often it's pressed, and a typing error 
   tab.click("Hint")
   solve_first_puzzle(tab)
   expect tab.is_visible("Solved, with some help and 1 slip.")
+}
+
+test "in the true picture, the puzzle's circles still touch the rim, under their own labels" {
+  tab = open_tab("/")
+  tab.set_frame_rate(4)
+  solve_first_puzzle(tab)
+  wait(6s)
+  for i, bend in [7, 6, 3, 10, 7, 19] {
+    bead = ".board .bead:nth-of-type({i + 1})"
+    (x, y) = (measure(tab, "{bead} circle", "cx"), measure(tab, "{bead} circle", "cy"))
+    size = 960.0 / F64(bend)
+    expect x.hypot(y).is_near(480.0 - size, 1e-6)
+    expect tab.texts(css("{bead} text")) == ["{bend}"]
+    expect measure(tab, "{bead} text", "x") == x
+    expect y < measure(tab, "{bead} text", "y") < y + size / 2.0
+  }
 }
