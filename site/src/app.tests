@@ -1,5 +1,6 @@
 import test_tabs { css, open_blank_tab, open_tab, wait }
-import ./player { answer }
+import ./edition { printed }
+import ./player { answer, labels }
 
 with test_tabs
 
@@ -9,6 +10,16 @@ test "the first screen shows the givens, and a clue in each blank" {
   expect tab.texts(css(".board .letter")) == ["R", "A", "B", "C", "D", "E", "F"]
   expect tab.texts(css(".board .bend")) == ["−2", "7", "6", "3", "?0", "?", "?9"]
   expect tab.is_visible("3 to find")
+}
+
+// The setter uses floats, so this checks that the page's JavaScript sets the same book.
+test "every puzzle opens with its own givens and clues" {
+  set_time_limit(2m)
+  tab = open_blank_tab()
+  for number in 1..=32 {
+    tab.visit("/?puzzle={number}")
+    expect labels(tab) == printed(number).labels
+  }
 }
 
 test "reading the guide leaves a half-typed answer alone" {

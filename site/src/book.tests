@@ -1,4 +1,6 @@
+import ./edition { Printed, printed }
 import ./layout
+import ./notation { letter, signed }
 import ./setter { challenge_of, make_puzzle, sketch_pose }
 
 test "the chapters hold every puzzle once, and no two puzzles share a packing" {
@@ -6,6 +8,32 @@ test "the chapters hold every puzzle once, and no two puzzles share a packing" {
     == List.filled_by(32, i => i + 1)
   roots = recipes.map(it => [it.root.outer, it.root.a, it.root.b, it.root.c].sorted())
   expect Set.of(roots).size == puzzle_count
+}
+
+fn as_set(number: PuzzleNumber) -> Printed {
+  puzzle = make_puzzle(recipe_for(number))
+  pose = sketch_pose(recipe_for(number).seed)
+  bends = puzzle.packing.bends.map(bend => signed(bend))
+  labels = List.filled_by(puzzle.size(), circle => {
+    if puzzle.is_given[circle] { bends[circle] } else { puzzle.clues[circle].pattern() }
+  })
+
+  trios =
+    puzzle.packing.equations.map(it => it.trio.circles().map(circle => letter(circle)).join(""))
+  Printed {
+    save_key: "{number}",
+    labels: labels.join(" "),
+    bends: bends.join(" "),
+    trios: trios.join(" "),
+    pose: [pose.first_corner, pose.last_corner, pose.rotation].map(it => it.to_fixed(2)).join(" "),
+  }
+}
+
+// If this fails, players would lose their saved answers. The top of golden/book.txt says what to
+// do.
+test "every puzzle is still the one that players have" {
+  number = PuzzleNumber(each(1..=puzzle_count))
+  expect as_set(number) == printed(number)
 }
 
 test "each puzzle is as large and as hard as its recipe and its chapter say" {
