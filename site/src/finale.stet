@@ -31,7 +31,7 @@ view Score() {
   live help = if play.attempt.was_helped { "some help" } else { "no hints" }
 
   <p class="score" tabindex="-1" autofocus>
-    if play.attempt.is_flawless() { <Icon name={icons.star}/> }
+    if play.progress.standing(play.number) == :starred { <Icon name={icons.star}/> }
     "Solved, with {@help} and {@slips}."
   </p>
 }

@@ -9,7 +9,7 @@ pub type Game { pub readonly puzzle: Puzzle, pub readonly is_known: List<Bool> }
   claim includes(@is_known, @puzzle.is_given)
 
 pub fn Game.new(take puzzle: Puzzle) -> Game {
-  claim result.is_known == puzzle.is_given
+  claim identical(result.puzzle, puzzle) and result.is_known == puzzle.is_given
 
   Game { is_known: copy puzzle.is_given, puzzle }
 }

@@ -71,4 +71,6 @@ test "hints alone lead through the whole book" {
   }
 
   expect tab.is_visible("You've revealed every packing in the book.")
+  tab.click("Puzzles")
+  expect tab.is_visible("32 of 32 packings revealed") and tab.count(css(".star")) == 0
 }

@@ -113,7 +113,6 @@ pub fn submit() {
   match outcome {
     :right(bend) => {
       @saved.change(it => it.add_answer(puzzle_number, Answer { circle, bend }))
-      if @is_solved { @saved.change(it => it.mark_solved(puzzle_number)) }
       @draft = ""
       select_next_blank()
     }

@@ -1,29 +1,75 @@
 // What's saved in the browser.
 import json { Json }
-import ./book { PuzzleNumber, puzzle_count }
+import ./book { PuzzleNumber, puzzle_count, recipe_for }
 import ./game { Game }
 import ./puzzle { Puzzle }
+import ./setter { make_puzzle }
 
 pub data Answer { circle: Int, bend: Int }
 pub Answer is Json
 
-pub data Attempt {
-  answers: List<Answer> = [],
-  slips: u16 = 0,
-  was_helped: Bool = false,
-  is_solved: Bool = false,
-}
+pub data Attempt { answers: List<Answer> = [], slips: u16 = 0, was_helped: Bool = false }
 
-pub Attempt is Json
-
-pub fn Attempt.is_flawless(self) -> Bool { @slips == 0 and not @was_helped }
+// Whether a puzzle is solved follows from its answers, so a save's word for it is no longer taken.
+pub Attempt is Json { removed = ["is_solved"] }
 
 // Saved answers are checked again like typed ones, so a damaged save can't put up a wrong label.
 pub fn Attempt.replay(self, puzzle: Puzzle) -> Game {
+  claim identical(result.puzzle, puzzle)
+  claim every circle, bend in puzzle.packing.bends {
+    result.is_known[circle] == (puzzle.is_given[circle] or @answers.has(Answer { circle, bend }))
+  }
+
   var game = Game(puzzle)
   for answer in @answers { game.enter(answer.circle, answer.bend) }
 
   game
+}
+
+// Each blank's answer.
+fn solution_of(puzzle: Puzzle) -> List<Answer> {
+  claim every answer in result {
+    puzzle.packing.bends.get(answer.circle) == answer.bend and not puzzle.is_given[answer.circle]
+  }
+
+  claim every circle, bend in puzzle.packing.bends {
+    puzzle.is_given[circle] or result.has(Answer { circle, bend })
+  }
+
+  var solution = List<Answer>()
+  for circle, bend in puzzle.packing.bends {
+    if not puzzle.is_given[circle] { solution.push(Answer { circle, bend }) }
+  }
+
+  solution
+}
+
+// These are worked out at build time, so that the page needn't set 32 puzzles to check a save.
+const solutions: List<List<Answer>> =
+  List.filled_by(puzzle_count, i => solution_of(make_puzzle(recipe_for(PuzzleNumber(i + 1)))))
+
+pub table Standing | is_solved: Bool {
+  untouched        | false
+  started          | false
+  solved           | true
+  starred          | true
+}
+
+fn Attempt.standing(self, solution: [Answer]) -> Standing {
+  if solution.all(answer => @answers.has(answer)) {
+    return if @slips == 0 and not @was_helped { :starred } else { :solved }
+  }
+
+  if solution.any(answer => @answers.has(answer)) { :started } else { :untouched }
+}
+
+// Whatever has been saved, the shelf shows a true picture just when the board has no blank left,
+// and a star just when there was also no slip and no hint.
+pub proof fn standing_agrees_with_the_board(attempt: Attempt, puzzle: Puzzle) {
+  spec standing = attempt.standing(solution_of(puzzle))
+  spec has_blank = attempt.replay(puzzle).is_known.has(false)
+  claim standing.is_solved == not has_blank
+  claim (standing == :starred) == (not has_blank and attempt.slips == 0 and not attempt.was_helped)
 }
 
 // Its keys are the puzzles' numbers.
@@ -31,6 +77,10 @@ pub data Progress { attempts: Map<Int, Attempt> = Map() }
 pub Progress is Json
 
 pub fn Progress.attempt(self, number: Int) -> Attempt { @attempts.get(number) else Attempt {} }
+
+pub fn Progress.standing(self, number: PuzzleNumber) -> Standing {
+  @attempt(number).standing(solutions[number - 1])
+}
 
 pub fn Progress.add_answer(edit self, number: Int, answer: Answer) {
   edit answers = @attempts.get_or_insert(number, Attempt {}).answers
@@ -46,16 +96,12 @@ pub fn Progress.note_hint(edit self, number: Int) {
   @attempts.get_or_insert(number, Attempt {}).was_helped = true
 }
 
-pub fn Progress.mark_solved(edit self, number: Int) {
-  @attempts.get_or_insert(number, Attempt {}).is_solved = true
-}
-
 pub fn Progress.forget(edit self, number: Int) { _ = @attempts.swap_remove(number) }
 
 pub fn Progress.next_unsolved(self, after: Int) -> PuzzleNumber? {
   for skipped in 0..puzzle_count {
     number = PuzzleNumber((after + skipped) % puzzle_count + 1)
-    if not @attempt(number).is_solved { return number }
+    if not @standing(number).is_solved { return number }
   }
 
   none

@@ -7,14 +7,14 @@ import ./layout
 import ./packing { Packing }
 import ./picture { Picture }
 import ./play
-import ./progress { Attempt }
+import ./progress { Standing }
 import ./setter { sketch_pose }
 
 const thumbnail_fineness = 40
 
 pub view Shelf(on.close) {
   live solved = Chapter.all.sum(
-    chapter => chapter.puzzles().count(number => play.progress.attempt(number).is_solved)
+    chapter => chapter.puzzles().count(number => play.progress.standing(number).is_solved)
   )
 
   <dialog.Dialog class="shelf" aria-label="All the puzzles" on.close={on.close()}>
@@ -37,32 +37,31 @@ pub view Shelf(on.close) {
 }
 
 view Tile(number: PuzzleNumber, on.open) {
-  live attempt = play.progress.attempt(number)
+  live standing = play.progress.standing(number)
 
   <button
     class="plain tile"
-    aria-label="Puzzle {number}{standing(@attempt)}"
+    aria-label="Puzzle {number}{spoken(@standing)}"
     aria-current={number == play.number}
     on.click={
       play.go_to(number)
       on.open()
     }
   >
-    if @attempt.is_solved {
+    if @standing.is_solved {
       <Thumbnail number={number}/>
-      if @attempt.is_flawless() { <span class="star"><Icon name={icons.star}/></span> }
+      if @standing == :starred { <span class="star"><Icon name={icons.star}/></span> }
     } else {
-      <span class="cover" class.started={not @attempt.answers.is_empty()}>"{number}"</span>
+      <span class="cover" class.started={@standing == :started}>"{number}"</span>
     }
   </button>
 }
 
-fn standing(attempt: Attempt) -> Text {
-  if attempt.is_solved {
-    return if attempt.is_flawless() { ", solved with a star" } else { ", solved" }
-  }
-
-  if attempt.answers.is_empty() { "" } else { ", started" }
+table spoken(standing: Standing) -> Str {
+  :untouched => ""
+  :started   => ", started"
+  :solved    => ", solved"
+  :starred   => ", solved with a star"
 }
 
 view Thumbnail(number: PuzzleNumber) {

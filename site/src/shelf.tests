@@ -21,6 +21,29 @@ test "the list shows what's solved and started, and only a solved puzzle has a p
   expect radius?.round() == 320.0
 }
 
+test "a save that only says it's solved gets no picture and no star" {
+  (bend, tile) = each((20, "Puzzle 1"), (10, "Puzzle 1, started"))
+  tab = open_tab("/")
+  answers = `[{"circle":4,"bend":` + "{bend}}]"
+  tab.store(:local, "progress", `{"attempts":[[1,{"answers":` + answers + `,"is_solved":true}]]}`)
+  tab.visit("/")
+  expect tab.texts(css("h2")) == ["Puzzle 1 One equation"]
+  tab.click("Puzzles")
+  expect tab.is_visible("0 of 32 packings revealed") and tab.is_visible(tile)
+  expect tab.count(css(".thumbnail")) == 0 and tab.count(css(".star")) == 0
+}
+
+test "an older save with every answer is solved, whatever it says" {
+  tab = open_tab("/")
+  answers = `[{"circle":4,"bend":10},{"circle":6,"bend":19},{"circle":5,"bend":7}]`
+  rest = `,"slips":0,"was_helped":false,"is_solved":` + each("true", "false")
+  tab.store(:local, "progress", `{"attempts":[[1,{"answers":` + answers + rest + "}]]}")
+  tab.visit("/")
+  expect tab.texts(css("h2")) == ["Puzzle 2 One equation"]
+  tab.click("Puzzles")
+  expect tab.is_visible("Puzzle 1, solved with a star") and tab.count(css(".thumbnail")) == 1
+}
+
 test "nothing follows from a large puzzle to a small one, and Back returns" {
   tab = open_tab("/?puzzle=32")
   choose(tab, "Q")
