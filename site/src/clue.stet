@@ -5,6 +5,7 @@ pub type Clue { pub readonly low: Int, pub readonly high: Int, pub readonly last
 
 pub fn Clue.new(bend: Int) -> Clue {
   claim bend == 0 or allows(result, bend)
+  claim has_sign_of(result, bend)
 
   size = bend.abs()
   var least = 1
@@ -19,6 +20,10 @@ pub spec fn allows(clue: Clue, bend: Int) -> Bool {
   if bend < clue.low or bend > clue.high { return false }
   digit = clue.last_digit else return true
   digit == if bend < 0 { -bend % 10 } else { bend % 10 }
+}
+
+pub spec fn has_sign_of(clue: Clue, bend: Int) -> Bool {
+  if bend < 0 { clue.high < 0 } else { clue.low > 0 }
 }
 
 pub fn Clue.fits(self, bend: Int) -> Bool {

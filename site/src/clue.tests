@@ -13,3 +13,26 @@ test "a clue allows just the numbers that look like it" {
   expect fitting(Clue(-13)) == [-93, -83, -73, -63, -53, -43, -33, -23, -13]
   expect fitting(Clue(109)).size == 90
 }
+
+// Reads a clue as a player does: each ? stands for one digit.
+fn looks_like(pattern: Str, written: Str) -> Bool {
+  if pattern.size != written.size { return false }
+  for i, byte in pattern.bytes {
+    if byte != written[i] and not (byte == '?' and written[i].is_digit()) { return false }
+  }
+
+  true
+}
+
+test "every clue of up to three digits is written as the proofs understand it" {
+  // No circle's bend is 0.
+  numbers = List.filled_by(2201, i => i - 1100).filter(it => it != 0).map(it => (it, "{it}"))
+  for bend in -999..=999 {
+    if bend == 0 { continue }
+    clue = Clue(bend)
+    pattern = clue.pattern().replace("−", "-")
+    alike = numbers.filter(it => looks_like(pattern, it.1)).map(it => it.0)
+    expect alike.has(bend) and alike.size >= 9
+    expect fitting(clue) == alike and clue.candidates().sorted() == alike
+  }
+}

@@ -16,10 +16,16 @@ pub fn Game.new(take puzzle: Puzzle) -> Game {
 
 // The bend that a circle shows, or none if it's blank.
 pub fn Game.label(self, circle: Int) -> Int? {
+  claim if @is_known[circle] { result == @puzzle.packing.bends[circle] } else { result is none }
+
   if @is_known[circle] { @puzzle.packing.bends[circle] } else { none }
 }
 
-pub fn Game.is_solved(self) -> Bool { @is_known.all(is_known => is_known) }
+pub fn Game.is_solved(self) -> Bool {
+  claim result == not @is_known.has(false)
+
+  @is_known.all(is_known => is_known)
+}
 
 pub fn Game.blank_count(self) -> Int { @is_known.count(is_known => not is_known) }
 
@@ -59,6 +65,11 @@ pub fn Game.is_open(self, equation: Equation) -> Bool { not @blanks_in(equation)
 
 // The equations that a circle is in and that still have a blank, with the fewest blanks first.
 pub fn Game.open_equations(self, circle: Int) -> List<Equation> {
+  claim every equation in result { @puzzle.packing.equations.has(equation) }
+  claim every equation in @puzzle.packing.equations {
+    result.has(equation) == (equation.circles().any(it => it == circle) and equation.circles().any(it => not @is_known[it]))
+  }
+
   open = @puzzle.packing.equations.filter(it => it.has(circle) and @is_open(it))
   open.sorted_by(it => @blanks_in(it).size)
 }

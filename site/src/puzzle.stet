@@ -1,5 +1,5 @@
 // A packing, with some of its bends given and clues to the rest.
-import ./clue { Clue }
+import ./clue { Clue, has_sign_of }
 import ./packing { Packing }
 import ./soundness { is_consistent, is_sound, step_forces_target }
 import ./steps { Step, all_steps }
@@ -14,6 +14,7 @@ pub type Puzzle {
 }
   claim @is_given.size == @packing.bends.size
   claim is_consistent(@packing.bends, @packing, @clues)
+  claim every circle, clue in @clues { has_sign_of(clue, @packing.bends[circle]) }
   claim every step in @steps { is_sound(step, @packing, @clues) }
   claim every step in @route { @steps.has(step) }
   claim finishes(@route, @is_given)

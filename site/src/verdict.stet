@@ -1,5 +1,5 @@
 // Reads what a player typed, and says what's wrong with it.
-import ./clue { Clue }
+import ./clue { Clue, allows }
 import ./game { Game }
 import ./notation { letter, signed }
 import ./packing { rim }
@@ -7,8 +7,22 @@ import ./packing { rim }
 // Only `wrong` counts as a slip. The other mistakes may just be typing errors.
 pub type Verdict = right(bend: Int) | wrong(guess: Int) | not_a_number | wrong_sign | breaks_clue
 
+fn read_number(typed: Str) -> Int? { typed.trim().replace("−", "-").to_int() }
+
 pub fn judge(game: Game, circle: Int, typed: Str) -> Verdict {
-  guess = typed.trim().replace("−", "-").to_int() else return :not_a_number
+  require 0 <= circle < game.puzzle.size()
+  spec bend = game.puzzle.packing.bends[circle]
+
+  // Only the true bend is accepted, and a slip is just a wrong number that fits the clue.
+  claim match read_number(typed) {
+    none => result == :not_a_number
+    some(number) if number == bend => result == :right(bend)
+    some(number) if allows(game.puzzle.clues[circle], number) => result == :wrong(number)
+    some(number) if (number < 0) == (bend < 0) => result == :breaks_clue
+    some(_) => result == :wrong_sign
+  }
+
+  guess = read_number(typed) else return :not_a_number
   if guess == game.puzzle.packing.bends[circle] { return :right(guess) }
   if (guess < 0) != (circle == rim) { return :wrong_sign }
   if game.puzzle.clues[circle].fits(guess) { :wrong(guess) } else { :breaks_clue }
