@@ -67,7 +67,9 @@ pub fn Game.is_open(self, equation: Equation) -> Bool { not @blanks_in(equation)
 pub fn Game.open_equations(self, circle: Int) -> List<Equation> {
   claim every equation in result { @puzzle.packing.equations.has(equation) }
   claim every equation in @puzzle.packing.equations {
-    result.has(equation) == (equation.circles().any(it => it == circle) and equation.circles().any(it => not @is_known[it]))
+    result.has(equation)
+      == (equation.circles().any(it => it == circle)
+        and equation.circles().any(it => not @is_known[it]))
   }
 
   open = @puzzle.packing.equations.filter(it => it.has(circle) and @is_open(it))

@@ -110,14 +110,10 @@ pub fn submit() {
   (puzzle_number, circle) = (@number, @selected)
   outcome = judge(@game, circle, @draft)
   text = outcome.message(@game, circle)
-  match outcome {
-    :right(bend) => {
-      @saved.change(it => it.add_answer(puzzle_number, Answer { circle, bend }))
-      @draft = ""
-      select_next_blank()
-    }
-    :wrong(_) => @saved.change(it => it.add_slip(puzzle_number))
-    :not_a_number | :wrong_sign | :breaks_clue => {}
+  @saved.change(it => it.record(puzzle_number, circle, outcome))
+  if outcome is :right(_) {
+    @draft = ""
+    select_next_blank()
   }
 
   @reply = Reply { text, is_good: outcome is :right(_) }

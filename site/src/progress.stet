@@ -4,6 +4,7 @@ import ./book { PuzzleNumber, puzzle_count, recipe_for }
 import ./game { Game }
 import ./puzzle { Puzzle }
 import ./setter { make_puzzle }
+import ./verdict { Verdict, judge, read_number }
 
 pub data Answer { circle: Int, bend: Int }
 pub Answer is Json
@@ -76,31 +77,98 @@ pub proof fn standing_agrees_with_the_board(attempt: Attempt, puzzle: Puzzle) {
 pub data Progress { attempts: Map<Int, Attempt> = Map() }
 pub Progress is Json
 
-pub fn Progress.attempt(self, number: Int) -> Attempt { @attempts.get(number) else Attempt {} }
+pub fn Progress.attempt(self, number: PuzzleNumber) -> Attempt {
+  @attempts.get(number) else Attempt {}
+}
 
 pub fn Progress.standing(self, number: PuzzleNumber) -> Standing {
   @attempt(number).standing(solutions[number - 1])
 }
 
-pub fn Progress.add_answer(edit self, number: Int, answer: Answer) {
-  edit answers = @attempts.get_or_insert(number, Attempt {}).answers
-  if not answers.has(answer) { answers.push(answer) }
+spec fn only_differs_in(number: PuzzleNumber, before: Progress, after: Progress) -> Bool {
+  every other: PuzzleNumber {
+    other == number or after.attempt(other) == before.attempt(other)
+  }
 }
 
-pub fn Progress.add_slip(edit self, number: Int) {
-  edit attempt = @attempts.get_or_insert(number, Attempt {})
-  attempt.slips = attempt.slips.saturating_add(1)
+// Saves what came of an answer for `circle`.
+pub fn Progress.record(edit self, number: PuzzleNumber, circle: Int, verdict: Verdict) {
+  spec before = old @attempt(number)
+  claim only_differs_in(number, old self, self)
+  claim @attempt(number).was_helped == before.was_helped
+  claim @attempt(number).slips
+    == if verdict is :wrong(_) { min(before.slips + 1, 65535) } else { before.slips }
+  claim every answer: Answer {
+    @attempt(number).answers.has(answer)
+      == (before.answers.has(answer)
+        or (answer.circle == circle and verdict == :right(answer.bend)))
+  }
+
+  match verdict {
+    :right(bend) => {
+      edit answers = @attempts.get_or_insert(number, Attempt {}).answers
+      if not answers.has(Answer { circle, bend }) { answers.push(Answer { circle, bend }) }
+    }
+    :wrong(_) => {
+      edit attempt = @attempts.get_or_insert(number, Attempt {})
+      attempt.slips = attempt.slips.saturating_add(1)
+    }
+    :not_a_number | :wrong_sign | :breaks_clue => {}
+  }
 }
 
-pub fn Progress.note_hint(edit self, number: Int) {
+// Follows an answer the whole way: it's judged, saved, and replayed onto the board.
+pub proof fn only_its_bend_fills_a_circle(
+  progress: Progress,
+  number: PuzzleNumber,
+  puzzle: Puzzle,
+  circle: Size,
+  typed: Str,
+) {
+  require circle < puzzle.size()
+
+  spec before = progress.attempt(number).replay(puzzle)
+  spec saved = recorded(progress, number, circle, judge(before, circle, typed))
+  spec after = saved.attempt(number).replay(puzzle)
+  claim every other, bend in puzzle.packing.bends {
+    after.is_known[other]
+      == (before.is_known[other] or (other == circle and read_number(typed) == bend))
+  }
+}
+
+// Only the proof above uses this, since a claim can't call a method that edits.
+fn recorded(progress: Progress, number: PuzzleNumber, circle: Size, verdict: Verdict) -> Progress {
+  var after = progress
+  after.record(number, circle, verdict)
+  after
+}
+
+pub fn Progress.note_hint(edit self, number: PuzzleNumber) {
+  claim only_differs_in(number, old self, self)
+  claim @attempt(number) == Attempt { ..old @attempt(number), was_helped: true }
+
   @attempts.get_or_insert(number, Attempt {}).was_helped = true
 }
 
-pub fn Progress.forget(edit self, number: Int) { _ = @attempts.swap_remove(number) }
+pub fn Progress.forget(edit self, number: PuzzleNumber) {
+  claim only_differs_in(number, old self, self)
+  claim @attempt(number) == Attempt { answers: [], slips: 0, was_helped: false }
+
+  _ = @attempts.swap_remove(number)
+}
 
 pub fn Progress.next_unsolved(self, after: Int) -> PuzzleNumber? {
-  for skipped in 0..puzzle_count {
-    number = PuzzleNumber((after + skipped) % puzzle_count + 1)
+  require 0 <= after <= puzzle_count
+  claim match result {
+    some(number) => not @standing(number).is_solved
+    none => every number: PuzzleNumber { @standing(number).is_solved }
+  }
+
+  for number in after + 1..=puzzle_count {
+    if not @standing(number).is_solved { return number }
+  }
+
+  for number in 1..=after {
     if not @standing(number).is_solved { return number }
   }
 

@@ -1,6 +1,6 @@
 fn solve(edit progress: Progress, number: PuzzleNumber) {
   for circle, bend in make_puzzle(recipe_for(number)).packing.bends {
-    progress.add_answer(number, Answer { circle, bend })
+    progress.record(number, circle, :right(bend))
   }
 }
 
@@ -15,4 +15,12 @@ test "the next puzzle is the next that's unsolved, wrapping round, until there a
   solve(edit progress, 5)
   solve(edit progress, 32)
   expect progress.next_unsolved(7) is none
+}
+
+test "the star doesn't come back after more slips than can be counted" {
+  var progress = Progress {}
+  for _ in 0..65536 { progress.record(1, 4, :wrong(20)) }
+  solve(edit progress, 1)
+  solve(edit progress, 2)
+  expect progress.standing(1) == :solved and progress.standing(2) == :starred
 }

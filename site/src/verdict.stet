@@ -7,7 +7,7 @@ import ./packing { rim }
 // Only `wrong` counts as a slip. The other mistakes may just be typing errors.
 pub type Verdict = right(bend: Int) | wrong(guess: Int) | not_a_number | wrong_sign | breaks_clue
 
-fn read_number(typed: Str) -> Int? { typed.trim().replace("−", "-").to_int() }
+pub fn read_number(typed: Str) -> Int? { typed.trim().replace("−", "-").to_int() }
 
 pub fn judge(game: Game, circle: Int, typed: Str) -> Verdict {
   require 0 <= circle < game.puzzle.size()
