@@ -22,6 +22,13 @@ pub fn chapter_of(number: PuzzleNumber) -> Chapter { Chapter.all[(number - 1) / 
 
 pub fn recipe_for(number: PuzzleNumber) -> Recipe { recipes[number - 1] }
 
+// Where a puzzle's attempt is saved. A puzzle that's replaced gets a new key, so that it doesn't
+// inherit the old one's answers, slips or hints.
+pub table save_key(number: PuzzleNumber) -> Int {
+  25..=32 => 100 + number
+  else    => number
+}
+
 // Any seed gives a solvable puzzle. These also pass the tests of a good one, in book.tests.
 const recipes: List<Recipe> = [
   // One equation
@@ -52,14 +59,14 @@ const recipes: List<Recipe> = [
   recipe([-17, 30, 42, 43], circles: 12, linked_steps: 4, seed: 2300),
   recipe([-18, 59, 26, 63], circles: 13, linked_steps: 4, seed: 2400),
   // All together
-  recipe([-11, 16, 37, 36], circles: 11, digit_steps: 1, linked_steps: 1, seed: 2500),
-  recipe([-12, 17, 41, 44], circles: 12, digit_steps: 1, linked_steps: 1, seed: 2600),
-  recipe([-12, 21, 37, 28], circles: 13, digit_steps: 1, linked_steps: 2, seed: 2700),
-  recipe([-13, 47, 50, 18], circles: 13, digit_steps: 1, linked_steps: 2, seed: 2800),
-  recipe([-13, 23, 38, 30], circles: 14, digit_steps: 1, linked_steps: 2, seed: 2900),
-  recipe([-14, 39, 43, 22], circles: 14, digit_steps: 1, linked_steps: 3, seed: 3001),
-  recipe([-15, 49, 40, 24], circles: 15, digit_steps: 1, linked_steps: 3, seed: 3100),
-  recipe([-15, 28, 33, 40], circles: 16, digit_steps: 1, linked_steps: 3, seed: 3202),
+  recipe([-11, 16, 37, 36], circles: 11, digit_steps: 1, linked_steps: 1, seed: 251671),
+  recipe([-12, 17, 41, 44], circles: 12, digit_steps: 1, linked_steps: 1, seed: 261222),
+  recipe([-18, 35, 47, 38], circles: 13, digit_steps: 1, linked_steps: 2, seed: 270013),
+  recipe([-18, 54, 31, 43], circles: 13, digit_steps: 1, linked_steps: 2, seed: 280000),
+  recipe([-13, 23, 38, 30], circles: 14, digit_steps: 1, linked_steps: 2, seed: 290423),
+  recipe([-14, 39, 43, 22], circles: 14, digit_steps: 1, linked_steps: 3, seed: 306430),
+  recipe([-17, 46, 54, 27], circles: 15, digit_steps: 1, linked_steps: 3, seed: 310980),
+  recipe([-15, 28, 33, 40], circles: 16, digit_steps: 1, linked_steps: 3, seed: 324097),
 ]
 
 fn recipe(

@@ -2,6 +2,7 @@ import ./edition { Printed, printed }
 import ./layout
 import ./notation { letter, signed }
 import ./setter { challenge_of, make_puzzle, sketch_pose }
+import ./solver { can_finish }
 
 test "the chapters hold every puzzle once, and no two puzzles share a packing" {
   expect Chapter.all.flat_map(chapter => chapter.puzzles()).map(number => Int(number))
@@ -21,7 +22,7 @@ fn as_set(number: PuzzleNumber) -> Printed {
   trios =
     puzzle.packing.equations.map(it => it.trio.circles().map(circle => letter(circle)).join(""))
   Printed {
-    save_key: "{number}",
+    save_key: "{save_key(number)}",
     labels: labels.join(" "),
     bends: bends.join(" "),
     trios: trios.join(" "),
@@ -46,6 +47,15 @@ test "each puzzle is as large and as hard as its recipe and its chapter say" {
   expect (needed.linked_steps > 0) == (chapter_of(number) is :two_equations | :all_together)
   expect 3 <= puzzle.is_given.count(is_given => is_given) <= 5
   expect puzzle.packing.bends.all(bend => bend < 1000)
+}
+
+test "a player needs each technique that the chapter names, and no other" {
+  number = PuzzleNumber(each(1..=puzzle_count))
+  (puzzle, chapter) = (make_puzzle(recipe_for(number)), chapter_of(number))
+  expect can_finish(puzzle, []) == (chapter is :one_equation)
+  expect can_finish(puzzle, [:clues]) == (chapter is :one_equation | :last_digits)
+  expect can_finish(puzzle, [:links]) == (chapter is :one_equation | :two_equations)
+  expect can_finish(puzzle, [:clues, :links])
 }
 
 test "each sketch is legible and well packed, and is clearly not to scale" {

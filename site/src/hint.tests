@@ -37,16 +37,16 @@ test "a hint goes when another tab fills its circle, and doesn't give the next o
 }
 
 test "a hint shows both of two linked equations, and traces either" {
-  tab = open_tab("/?puzzle=32")
+  tab = open_tab("/?puzzle=28")
   tab.click("Hint")
-  expect tab.is_visible("These two linked equations give F.")
-  expect listed(tab) == ["A + 88 = 2 × (R + 33 + C)", "A + 168 = 2 × (R + C + F)"]
-  expect traced(tab) == "AE around RBC"
+  expect tab.is_visible("These two linked equations give E.")
+  expect listed(tab) == ["B + 127 = 2 × (R + 54 + C)", "B + 135 = 2 × (R + C + E)"]
+  expect traced(tab) == "BD around RAC"
   tab.focus(css(".equation + .equation"))
-  expect traced(tab) == "AM around RCF"
+  expect traced(tab) == "BG around RCE"
   tab.click("Show the working")
-  expect tab.texts(css(".working")) == ["A − 2R − 2C = −22", "A − 2R − 2C − 2F = −168", "2F = 146"]
-  expect tab.is_visible("Subtract the second from the first, to get rid of A, R and C.")
+  expect tab.texts(css(".working")) == ["B − 2R − 2C = −19", "B − 2R − 2C − 2E = −135", "2E = 116"]
+  expect tab.is_visible("Subtract the second from the first, to get rid of B, R and C.")
 }
 
 test "a hint doubles an equation where subtracting wouldn't do" {
@@ -58,15 +58,24 @@ test "a hint doubles an equation where subtracting wouldn't do" {
   expect tab.is_visible("Double the first and add the second, to get rid of B.")
 }
 
-test "hints alone lead through the whole book" {
+test "hints alone lead through the whole book, by the steps that each chapter names" {
   set_time_limit(3m)
   tab = open_tab("/")
   for number in 1..=32 {
     if number > 1 { tab.click("Next puzzle") }
+    var uses_clues = false, uses_links = false
     for _ in 0..tab.count(css(".choice:not(.known)")) {
-      for button in ["Hint", "Show the working", "Show the answer", "Check"] { tab.click(button) }
+      tab.click("Hint")
+      title = tab.texts(css(".hint h3"))[0]
+      is_linked = title.contains("two linked equations")
+      expect tab.count(css(".hint .equation")) == if is_linked { 2 } else { 1 }
+      uses_links = uses_links or is_linked
+      uses_clues = uses_clues or title.contains("clues settle it")
+      for button in ["Show the working", "Show the answer", "Check"] { tab.click(button) }
     }
 
+    // Puzzle 24 doesn't need its clues, but they offer a short cut after its first linked step.
+    expect uses_clues == (number is 9..=16 | 24..=32) and uses_links == (number >= 17)
     expect tab.is_visible("Solved, with some help and no slips.")
   }
 

@@ -1,6 +1,6 @@
 // What's saved in the browser.
 import json { Json }
-import ./book { PuzzleNumber, puzzle_count, recipe_for }
+import ./book { PuzzleNumber, puzzle_count, recipe_for, save_key }
 import ./game { Game }
 import ./puzzle { Puzzle }
 import ./setter { make_puzzle }
@@ -73,12 +73,12 @@ pub proof fn standing_agrees_with_the_board(attempt: Attempt, puzzle: Puzzle) {
   claim (standing == :starred) == (not has_blank and attempt.slips == 0 and not attempt.was_helped)
 }
 
-// Its keys are the puzzles' numbers.
+// Its keys come from `save_key`.
 pub data Progress { attempts: Map<Int, Attempt> = Map() }
 pub Progress is Json
 
 pub fn Progress.attempt(self, number: PuzzleNumber) -> Attempt {
-  @attempts.get(number) else Attempt {}
+  @attempts.get(save_key(number)) else Attempt {}
 }
 
 pub fn Progress.standing(self, number: PuzzleNumber) -> Standing {
@@ -106,11 +106,11 @@ pub fn Progress.record(edit self, number: PuzzleNumber, circle: Int, verdict: Ve
 
   match verdict {
     :right(bend) => {
-      edit answers = @attempts.get_or_insert(number, Attempt {}).answers
+      edit answers = @attempts.get_or_insert(save_key(number), Attempt {}).answers
       if not answers.has(Answer { circle, bend }) { answers.push(Answer { circle, bend }) }
     }
     :wrong(_) => {
-      edit attempt = @attempts.get_or_insert(number, Attempt {})
+      edit attempt = @attempts.get_or_insert(save_key(number), Attempt {})
       attempt.slips = attempt.slips.saturating_add(1)
     }
     :not_a_number | :wrong_sign | :breaks_clue => {}
@@ -147,14 +147,14 @@ pub fn Progress.note_hint(edit self, number: PuzzleNumber) {
   claim only_differs_in(number, old self, self)
   claim @attempt(number) == Attempt { ..old @attempt(number), was_helped: true }
 
-  @attempts.get_or_insert(number, Attempt {}).was_helped = true
+  @attempts.get_or_insert(save_key(number), Attempt {}).was_helped = true
 }
 
 pub fn Progress.forget(edit self, number: PuzzleNumber) {
   claim only_differs_in(number, old self, self)
   claim @attempt(number) == Attempt { answers: [], slips: 0, was_helped: false }
 
-  _ = @attempts.swap_remove(number)
+  _ = @attempts.swap_remove(save_key(number))
 }
 
 pub fn Progress.next_unsolved(self, after: Int) -> PuzzleNumber? {

@@ -1,4 +1,5 @@
 import test_tabs { css, open_tab }
+import ./edition { printed }
 import ./player { answer, choose, labels, listed, solve_first_puzzle }
 
 with test_tabs
@@ -42,6 +43,14 @@ test "an older save with every answer is solved, whatever it says" {
   expect tab.texts(css("h2")) == ["Puzzle 2 One equation"]
   tab.click("Puzzles")
   expect tab.is_visible("Puzzle 1, solved with a star") and tab.count(css(".thumbnail")) == 1
+}
+
+test "a puzzle that was replaced doesn't inherit the old one's answers, slips or hints" {
+  tab = open_tab("/?puzzle=25")
+  attempt = `{"answers":[{"circle":0,"bend":-11}],"slips":2,"was_helped":true,"is_solved":true}`
+  tab.store(:local, "progress", `{"attempts":[[25,` + attempt + "]]}")
+  tab.reload()
+  expect labels(tab) == printed(25).labels and tab.is_disabled("Start over")
 }
 
 test "nothing follows from a large puzzle to a small one, and Back returns" {

@@ -1,6 +1,7 @@
 # The book as players have it, one puzzle to a line: save key | labels | bends | trios | sketch.
 # Saved answers only fit these puzzles. So if a test disagrees with this file, undo the change,
-# unless you mean to replace that puzzle and have players start it afresh.
+# unless you mean to replace that puzzle and have players start it afresh. Then give it a new
+# `save_key` in book.stet too.
 1 | −2 7 6 3 ?0 ? ?9 | −2 7 6 3 10 7 19 | RAC RBC RAB | 1.08 0.99 1.29
 2 | −1 ? 2 2 ? ? 6 ?4 | −1 3 2 2 6 3 6 14 | RAB RBC RAC RAF | 1.05 0.99 2.23
 3 | −? 8 5 8 ?2 12 ?1 ?9 | −3 8 5 8 12 12 21 29 | RAB RBC RAC RAD | 1.05 1.05 0.46
@@ -25,11 +26,11 @@
 22 | −?6 45 ?6 ?9 101 ?3 ?0 224 ?6 ??9 117 ??1 | −16 45 36 29 101 53 80 224 96 189 117 221 | RAB RBC RAC RAD RCE RAF RBE RBK | 1.10 1.09 1.44
 23 | −?7 ?0 42 ?3 ??6 70 ??2 ?7 118 219 162 ??6 | −17 30 42 43 106 70 222 67 118 219 162 306 | RBC RAC RCD RAB RAG RBD RCE RCK | 1.09 0.93 3.97
 24 | −?8 ?9 ?6 63 71 182 ?3 ??3 ??8 ??4 ??9 99 ??5 | −18 59 26 63 71 182 83 383 198 314 119 99 395 | RAB RAC RBC RAE RAD ABC RBF RBD RCE | 1.03 1.07 0.50
-25 | −?1 ?6 37 ?6 48 108 ??2 45 ??2 ??9 ?9 | −11 16 37 36 48 108 232 45 132 229 69 | RAB RBC RBE RAC RBD RCE RAD | 1.01 1.09 4.78
-26 | −?2 ?7 41 ?4 48 ?5 57 129 ??1 ?0 ??7 ??2 | −12 17 41 44 48 65 57 129 161 80 137 272 | RAB RAD RAC RBC RCF RAF RBD RBG | 0.99 1.09 3.62
-27 | −?2 ?1 ?7 28 ?7 ?5 64 ?4 ?5 ??2 157 ??5 109 | −12 21 37 28 37 85 64 64 85 192 157 165 109 | RAC RBC RAB RAD RCD RBE RBF RCE RAF | 1.06 0.99 2.73
-28 | −?3 47 50 ?8 ?3 ??0 ?4 ??7 ??8 71 ?6 ??8 182 | −13 47 50 18 63 150 54 327 318 71 86 158 182 | RBC RAB RAC RBE RAE RCF RCD RAF RBD | 0.94 1.13 2.99
-29 | −?3 ?3 ?8 30 ?7 ??4 66 114 ?2 ??5 ?4 ??9 95 ??0 | −13 23 38 30 87 194 66 114 42 195 74 159 95 170 | RBC RBD RAB RAF RAC ABC RAH RBF RCH RCD | 1.06 1.09 3.60
-30 | −?4 ?9 43 ?2 51 ??4 63 ?9 ??5 ??0 247 ??2 406 ??8 | −14 39 43 22 51 114 63 99 235 130 247 162 406 438 | RAC RAB RBC RCF RAE RAD RBE RBF RAH RBK | 0.98 1.15 3.10
-31 | −?5 49 ?0 ?4 ??4 ?9 ?6 249 276 ??6 124 121 ??4 ?6 ??1 | −15 49 40 24 124 49 76 249 276 196 124 121 384 76 241 | RAB RBC RAC RBD RAD RAF RBE RCF RAJ RCE ABC | 0.93 1.11 4.39
-32 | −?5 ?8 33 ?0 ?2 88 ?3 ?7 ??2 172 ??2 ??3 168 ??3 ??8 ??7 | −15 28 33 40 52 88 73 97 132 172 112 193 168 313 348 217 | RAB RBC RAC RAD RAF RBE RBD RCE RCF RCM RCL ABC | 1.04 0.94 3.38
+125 | −?1 ?6 37 ?6 ?5 ?8 ??8 232 ??4 229 189 | −11 16 37 36 45 48 108 232 124 229 189 | RAC RAB RBC RBF RCD RCF ABC | 1.01 1.08 5.28
+126 | −?2 ?7 41 ?4 ?7 ??9 ?8 ??7 281 ?0 272 216 | −12 17 41 44 57 129 48 137 281 80 272 216 | RAC RBC RAB RBF RCE RAD RBE ABC | 1.11 1.03 0.43
+127 | −?8 ?5 ?7 ?8 63 99 ?0 ??2 ??3 ??1 167 131 ??8 | −18 35 47 38 63 99 90 122 203 191 167 131 218 | RAC RBC RAB RAD RBF RCE RAF RCD RBE | 1.02 1.04 0.73
+128 | −?8 54 ?1 ?3 127 ?8 ?1 135 ??3 ??0 ?9 154 ??3 | −18 54 31 43 127 58 91 135 223 250 99 154 283 | RAC RBC RAB RCE RAF RCD RBE RBF RAD | 1.00 1.09 3.09
+129 | −?3 ?3 ?8 ?0 66 42 ?7 ??9 ?5 ??4 ??0 ??4 74 182 | −13 23 38 30 66 42 87 159 95 114 170 194 74 182 | RAB RAC RBC RBD RCE RAD RCF RBF RAE RCH | 0.99 0.98 4.23
+130 | −?4 ?9 ?3 22 ??4 ?3 ??2 ?1 247 ?9 151 438 ??0 ??5 | −14 39 43 22 114 63 162 51 247 99 151 438 130 235 | RAB RBC RBE RAC RBD RCE RCJ RBH RAG RAD | 1.19 1.03 3.55
+131 | −?7 ?6 54 ?7 ?8 ??9 ?2 ??7 ??6 ?0 282 130 211 ??4 142 | −17 46 54 27 58 139 82 147 306 90 282 130 211 294 142 | RAC RAB RBC RAD RBE RCD RAE RCF RBF RAG RCJ | 0.97 1.03 6.20
+132 | −?5 ?8 ?3 40 ?3 ?2 ?8 ?7 132 168 ??2 ??3 ??7 168 172 ??7 | −15 28 33 40 73 52 88 97 132 168 112 193 217 168 172 217 | RAC RAB RBC RAE RAD RCD RBE RCF RAH RAG RBF ABC | 0.88 1.13 1.81
