@@ -10,10 +10,13 @@ import ./finale { Finale }
 import ./guide { Guide }
 import ./hint { Hint }
 import ./play
-import ./progress { Attempt }
+import ./progress { Attempt, Progress }
 import ./shelf { Shelf }
 
 const config = site.Config { base: "./" }
+
+// No handler clears a puzzle's answers unless the player has agreed to it.
+claim before Progress.forget { dialog.confirm returned true }
 
 view Page() {
   var shows_shelf = false

@@ -75,6 +75,8 @@ test "the puzzle can be played when the browser won't save" {
   answer(tab, "D", "10")
   answer(tab, "E", "7")
   expect labels(tab) == "−2 7 6 3 10 7 ?9"
+  tab.click("Hint")
+  expect tab.count(css(".hint")) == 1
 }
 
 test "on a phone, the page fits and the keypad can answer for the rim" {

@@ -36,6 +36,15 @@ test "a hint goes when another tab fills its circle, and doesn't give the next o
   expect first.count(css(".hint")) == 0 and not first.is_disabled("Hint")
 }
 
+test "a hint goes when another tab starts over, so it can't help toward a star" {
+  (first, second) = (open_tab("/"), open_tab("/"))
+  first.click("Hint")
+  expect first.count(css(".hint")) == 1
+  second.click("Start over")
+  second.click("Clear it")
+  expect first.count(css(".hint")) == 0 and not first.is_disabled("Hint")
+}
+
 test "a hint shows both of two linked equations, and traces either" {
   tab = open_tab("/?puzzle=28")
   tab.click("Hint")

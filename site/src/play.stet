@@ -31,8 +31,10 @@ pub var pinned: List<Equation> = []
 pub var hint_depth = HintDepth.closed
 var pointed_at: Equation? = none
 
-// A hint is always about the selected circle, so it goes if another tab fills that in.
+// A hint is always about the selected circle, so it goes if another tab fills that in. It also
+// goes if another tab starts over, since a hint that shows has to cost the star.
 pub live hint = if @hint_depth != :closed
+    and @attempt.was_helped
     and @game.next_step(@selected) is some(step)
     and step.target == @selected {
   step
