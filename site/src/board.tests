@@ -1,5 +1,8 @@
 import test_tabs { BrowserTab, css, open_tab }
+import ./book { PuzzleNumber, recipe_for }
+import ./edition { printed }
 import ./player { choose }
+import ./setter { make_puzzle, sketch_pose }
 
 with test_tabs
 
@@ -21,6 +24,29 @@ test "the circles that are colored as a trio are drawn touching each other and t
         expect (p[0] - q[0]).hypot(p[1] - q[1]).is_near((p[2] + q[2]).abs(), 1e-6)
       }
     }
+  }
+}
+
+test "every puzzle is drawn as its sketch, and no blank's bend is shown or spoken" {
+  set_time_limit(2m)
+  tab = open_tab("/")
+  for number in 1..=32 {
+    tab.visit("/?puzzle={number}")
+    recipe = recipe_for(number)
+    sketch = layout.place(make_puzzle(recipe).packing.equations, sketch_pose(recipe.seed))
+    labels = printed(number).labels.split(' ').list()
+    for circle, disc in sketch {
+      shape = drawn(tab, letter(circle))
+      for i, part in [disc.x, disc.y, 1.0 / disc.bend] {
+        expect shape[i].is_near(480.0 * part, 1e-6)
+      }
+
+      spoken = tab.attribute(css("#circle-{letter(circle)}"), "aria-label") else panic("no label")
+      expect spoken.contains(" is ") == not labels[circle].has('?')
+    }
+
+    expect tab.texts(css(".term:not(.blank)")).all(term => labels.has(term))
+    expect tab.count(css(".term.blank")) > 0 and tab.value(css("#bend")) == ""
   }
 }
 

@@ -19,3 +19,7 @@ pub fn printed(number: Int) -> Printed {
   [save_key, labels, bends, trios, pose] = line.split_text(" | ").list() else panic("a bad line")
   Printed { save_key, labels, bends, trios, pose }
 }
+
+pub fn Printed.true_bends(self) -> List<Int> {
+  @bends.replace("−", "-").split(' ').list().map(word => word.to_int() else panic("a bad bend"))
+}

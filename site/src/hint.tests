@@ -1,5 +1,7 @@
 import test_tabs { css, open_tab }
+import ./edition { printed }
 import ./player { answer, choose, labels, listed, traced }
+import ./working { evaluate }
 
 with test_tabs
 
@@ -68,16 +70,22 @@ test "a hint doubles an equation where subtracting wouldn't do" {
 }
 
 test "hints alone lead through the whole book, by the steps that each chapter names" {
-  set_time_limit(3m)
+  set_time_limit(5m)
   tab = open_tab("/")
   for number in 1..=32 {
     if number > 1 { tab.click("Next puzzle") }
+    bends = printed(number).true_bends()
     var uses_clues = false, uses_links = false
     for _ in 0..tab.count(css(".choice:not(.known)")) {
       tab.click("Hint")
       title = tab.texts(css(".hint h3"))[0]
       is_linked = title.contains("two linked equations")
-      expect tab.count(css(".hint .equation")) == if is_linked { 2 } else { 1 }
+      expect Set.of(tab.texts(css(".hint .equation"))).size == if is_linked { 2 } else { 1 }
+      for equation in listed(tab) {
+        (left, right) = equation.cut_text(" = ")
+        expect evaluate(left, bends) == evaluate(right else panic("not an equation"), bends)
+      }
+
       uses_links = uses_links or is_linked
       uses_clues = uses_clues or title.contains("clues settle it")
       for button in ["Show the working", "Show the answer", "Check"] { tab.click(button) }

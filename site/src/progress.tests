@@ -24,3 +24,15 @@ test "the star doesn't come back after more slips than can be counted" {
   solve(edit progress, 2)
   expect progress.standing(1) == :solved and progress.standing(2) == :starred
 }
+
+test "each puzzle's standing is worked out from its own solution" {
+  number = PuzzleNumber(each(1..=puzzle_count))
+  puzzle = make_puzzle(recipe_for(number))
+  var progress = Progress {}
+  for i, answer in solution_of(puzzle) {
+    expect progress.standing(number) == if i == 0 { :untouched } else { :started }
+    progress.record(number, answer.circle, :right(answer.bend))
+  }
+
+  expect progress.standing(number) == :starred and solutions[number - 1] == solution_of(puzzle)
+}

@@ -2,8 +2,12 @@ import random
 import ./book { PuzzleNumber, puzzle_count, recipe_for }
 import ./setter { make_puzzle }
 
+fn circle_named(name: u8) -> Int {
+  "RABCDEFGHJKLMNPQ".bytes.find(name) else panic("not a circle")
+}
+
 // Works out one side of a line as it's written, with the true bends in place of the letters.
-fn evaluate(side: Str, bends: [Int]) -> Int {
+pub fn evaluate(side: Str, bends: [Int]) -> Int {
   if side.strip_prefix("2 × ") is some(rest) {
     return 2 * evaluate(rest.replace("(", "").replace(")", ""), bends)
   }
@@ -16,7 +20,7 @@ fn evaluate(side: Str, bends: [Int]) -> Int {
       continue
     }
 
-    circle = "RABCDEFGHJKLMNPQ".bytes.find(word[word.size - 1]) else panic("not a circle")
+    circle = circle_named(word[word.size - 1])
     times = match word[..word.size - 1] {
       "" => 1
       "-" => -1
@@ -46,6 +50,45 @@ fn check_working(step: Step, game: Game) {
   expect last.bytes.count(byte => byte is 'A'..='Z')
     == if step.reason is :digits(_, _) { 2 } else { 1 }
   expect not passages.any(passage => passage.words.ends_with(" ."))
+  if step.reason is :digits(_, _) { check_trial(passages[1].words, last, game) }
+}
+
+// Does as told by "Try R = −1, −2, …, −9. Only one makes B fit its clue, ?5."
+fn check_trial(advice: Str, line: Str, game: Game) {
+  words = advice.replace(",", "").replace(".", "").replace("−", "-").split(' ').list()
+  [
+    "Try",
+    tried,
+    "=",
+    _,
+    _,
+    "…",
+    _,
+    "Only",
+    "one",
+    "makes",
+    checked,
+    "fit",
+    "its",
+    "clue",
+    pattern,
+  ] = words else panic("not a trial")
+  [first, second, last] = words.filter_map(word => word.to_int()) else panic("not a range")
+  (left, some(right)) = line.cut_text(" = ") else panic("not an equation")
+  clue = game.puzzle.clues[circle_named(checked[0])]
+  expect pattern == clue.pattern().replace("−", "-")
+
+  var bends = copy game.puzzle.packing.bends, fitting = List<Int>()
+  for i in 0..=(last - first) / (second - first) {
+    guess = first + i * (second - first)
+    bends[circle_named(tried[0])] = guess
+    for other in clue.candidates() {
+      bends[circle_named(checked[0])] = other
+      if evaluate(left, bends) == evaluate(right, bends) { fitting.push(guess) }
+    }
+  }
+
+  expect fitting == [game.puzzle.packing.bends[circle_named(tried[0])]]
 }
 
 test "every line of every hint is true, even after lucky guesses out of order" {
