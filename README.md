@@ -20,13 +20,19 @@ Choose a circle, type its bend and press Enter. ↑ and ↓ move between the bla
 
 | Rule | Proved, for any puzzle | Only tested |
 |-|-|-|
-| Every bend is a whole number from a real packing | The bends keep the rule of sums in every listed equation. The first four, and each later circle with its trio, satisfy Descartes' theorem. The rim is negative, and the rest are positive. | That the circles as drawn touch, don't overlap, and end at their true sizes. That's tried on three packings, and read back from the page for two puzzles. |
-| Each step needs at most two linked equations | Whichever blanks have been filled, there's a next step until none is left. It uses one or two of the packing's equations, and those force its answer from the known bends and the clues. | That the hint shows both equations, and that its written working is true. Hints are followed to the end of all 32 puzzles. |
-| A puzzle has one answer | No other numbers agree with all of the givens, the clues and the equations. | That a clue is written as the proof understands it. |
-| A circle takes its true bend, and nothing else | A number is accepted exactly when it's the circle's bend, and no other circle changes. | Reading the number from what's typed, saving it and showing it. |
-| The sketch doesn't reveal true sizes | While any blank is left, the game picks the sketch's pose to draw. | That the page draws that pose, and that each sketch differs from the truth. The pose is made from a seed, with no access to the bends. |
+| Every bend is a whole number from a real packing | The bends keep the rule of sums in every listed equation. The first four, and each later circle with its trio, satisfy Descartes' theorem. The rim is negative, and the rest are positive. | That the circles touch, don't overlap, and end at their true sizes. That's tried on all 32 with their gaps filled, at five points from sketch to truth. The true sizes are read back from the page for puzzle 1. |
+| The equations are those in the drawing | A circle's list has just those of the packing's equations that it's in and that still have a blank. | That the trios and pairs that touch in each of the 32 sketches are exactly the packing's equations, and that other circles are clearly apart. |
+| Each step needs at most two linked equations | Whichever blanks have been filled, there's a next step until none is left. It uses one or two of the packing's equations, and those force its answer from the known bends and the clues. | That the hint shows both equations, and that they and its written working are true. Hints are followed to the end of all 32. |
+| A puzzle has one answer | No other numbers agree with all of the givens, the clues and the equations. | That a clue is written as the proof understands it, for every bend of up to three digits. |
+| A circle takes its true bend, and nothing else | A number is judged right exactly when it's the circle's bend. Once it's saved and replayed, a blank is filled just in that case, and no other circle changes. No save can put up a wrong label. | Reading the number from what's typed, the reply's wording, and the browser's storage. |
+| The sketch doesn't reveal true sizes | A blank has no label. While any blank is left, the game picks the sketch's pose to draw, and the puzzle's standing isn't "solved", whatever was saved. | That the page draws that pose and shows only clues in the blanks, and that the sketch differs from the truth, for all 32. That the shelf checks each save against the right puzzle's solution, and pictures only those that are solved. |
+| A star means no slips and no hints | A puzzle has a star exactly when no blank is left and no slip or hint is saved. A slip is exactly a wrong number that fits the clue. No later answer or hint clears a slip or a hint. | That showing a hint saves it, even with two tabs open, and that the star is drawn. |
+| Progress isn't lost | An answer, a hint or starting over changes no other puzzle's save, and the first two remove no answer. No handler starts a puzzle over without a yes to its question. The next puzzle is an unsolved one, unless all are solved. | That all 32 puzzles are still those in site/src/golden/book.txt, and that saves outlast a reload. |
+| Each puzzle needs what its chapter names | Nothing. A puzzle with every bend given would pass the proofs above. | A separate, plain solver finishes each of the 32 with its chapter's techniques, and is stuck without any one of them. Each has three to five givens. |
 
-A puzzle with every bend given would pass those proofs. So it's only tested that each has three to five givens and takes the kinds of step that its chapter names. The remainders listed at the end are only tested too.
+**Where the proofs stop.** Apart from the question before starting over, they're about the rules' functions, for calls that return. That the page passes those the right values, and draws their answers, is only tested, and so are the remainders listed at the end. A packing's first four bends are checked at run time, as its recipe is made, and the proofs start from there. A save's slips and hints are taken at its word.
+
+**What "needs" means.** The solver may combine any two equations, or try all that the clues allow in any one. Someone who solves three or more equations at once may still get through the last chapter without a clue.
 
 ## Working on it
 
@@ -45,6 +51,6 @@ It's written in Stet, whose pages are experimental. It has been tried only in Ch
 | The page's state | play, unveiling |
 | The views | app, board, picture, entry, equations, hint, finale, shelf, guide |
 
-Each puzzle is made from its seed when it's opened, so a change to the setter or to a seed changes the book. Saved answers that no longer fit are then ignored.
+Each puzzle is made from its seed when it's opened, so a change to the setter or to a seed can change the book, and a test then fails. To replace a puzzle on purpose, give it a new `save_key` in book.stet and update its line in golden/book.txt. Players then start it afresh, and their old attempt stays unused in the save. Puzzles 25 to 32 have been replaced once, because the first ones didn't need their clues.
 
 The page uses Stet's look, icons, dialogs, tooltips and extra/zoomable. It leaves out widgets/shortcuts, since its few keys belong to one text field, and widgets/toasts, since a reply should stay beside the answer that it's about. Only right answers go in, so there's nothing for extra/undo to take back.
