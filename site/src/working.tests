@@ -56,39 +56,23 @@ fn check_working(step: Step, game: Game) {
 // Does as told by "Try R = −1, −2, …, −9. Only one makes B fit its clue, ?5."
 fn check_trial(advice: Str, line: Str, game: Game) {
   words = advice.replace(",", "").replace(".", "").replace("−", "-").split(' ').list()
-  [
-    "Try",
-    tried,
-    "=",
-    _,
-    _,
-    "…",
-    _,
-    "Only",
-    "one",
-    "makes",
-    checked,
-    "fit",
-    "its",
-    "clue",
-    pattern,
-  ] = words else panic("not a trial")
+  (tried, checked) = (circle_named(words[1][0]), circle_named(words[10][0]))
   [first, second, last] = words.filter_map(word => word.to_int()) else panic("not a range")
   (left, some(right)) = line.cut_text(" = ") else panic("not an equation")
-  clue = game.puzzle.clues[circle_named(checked[0])]
-  expect pattern == clue.pattern().replace("−", "-")
+  clue = game.puzzle.clues[checked]
+  expect advice.ends_with("Only one makes {letter(checked)} fit its clue, {clue.pattern()}.")
 
   var bends = copy game.puzzle.packing.bends, fitting = List<Int>()
   for i in 0..=(last - first) / (second - first) {
     guess = first + i * (second - first)
-    bends[circle_named(tried[0])] = guess
+    bends[tried] = guess
     for other in clue.candidates() {
-      bends[circle_named(checked[0])] = other
+      bends[checked] = other
       if evaluate(left, bends) == evaluate(right, bends) { fitting.push(guess) }
     }
   }
 
-  expect fitting == [game.puzzle.packing.bends[circle_named(tried[0])]]
+  expect fitting == [game.puzzle.packing.bends[tried]]
 }
 
 test "every line of every hint is true, even after lucky guesses out of order" {
