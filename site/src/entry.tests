@@ -1,5 +1,5 @@
 import test_tabs { css, open_blank_tab, open_tab }
-import ./player { answer, choose, labels, reply }
+import ./player { answer, choose, labels, reply, start_over }
 
 with test_tabs
 
@@ -59,6 +59,20 @@ test "answers outlast a reload, and two tabs share theirs" {
   answer(second, "F", "19")
   first.reload()
   expect labels(first) == "−2 7 6 3 10 ? 19" and first.is_visible("Bend of E")
+}
+
+test "a reply doesn't go on giving a bend away once another tab starts over" {
+  (first, second) = (open_tab("/"), open_tab("/"))
+  answer(first, "D", "10")
+  start_over(second)
+  expect reply(first) == ""
+}
+
+test "a refusal goes when another tab fills its circle" {
+  (first, second) = (open_tab("/"), open_tab("/"))
+  answer(first, "D", "-10")
+  answer(second, "D", "10")
+  expect first.value("Bend of D") == "10" and reply(first) == ""
 }
 
 test "a damaged save can't put a wrong number in a circle" {

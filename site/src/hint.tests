@@ -1,6 +1,6 @@
 import test_tabs { css, open_tab }
 import ./edition { printed }
-import ./player { answer, choose, labels, listed, traced }
+import ./player { answer, choose, labels, listed, start_over, traced }
 import ./working { evaluate }
 
 with test_tabs
@@ -42,9 +42,17 @@ test "a hint goes when another tab starts over, so it can't help toward a star" 
   (first, second) = (open_tab("/"), open_tab("/"))
   first.click("Hint")
   expect first.count(css(".hint")) == 1
-  second.click("Start over")
-  second.click("Clear it")
+  start_over(second)
   expect first.count(css(".hint")) == 0 and not first.is_disabled("Hint")
+}
+
+test "the answer that a hint typed in goes too when another tab starts over" {
+  (first, second) = (open_tab("/"), open_tab("/"))
+  for button in ["Hint", "Show the working", "Show the answer"] { first.click(button) }
+
+  expect first.value("Bend of D") == "10"
+  start_over(second)
+  expect first.value("Bend of D") == ""
 }
 
 test "a hint shows both of two linked equations, and traces either" {

@@ -13,6 +13,11 @@ pub fn answer(tab: BrowserTab, letter: Str, typed: Str) {
   tab.click("Check")
 }
 
+pub fn start_over(tab: BrowserTab) {
+  tab.click("Start over")
+  tab.click("Clear it")
+}
+
 pub fn labels(tab: BrowserTab) -> Text { tab.texts(css(".board .bend")).join(" ") }
 
 pub fn reply(tab: BrowserTab) -> Text { tab.texts(css("#reply")).join("") }
