@@ -1,0 +1,82 @@
+import test_tabs { BrowserTab, css, open_tab }
+import ./player
+
+with test_tabs
+
+type Move =
+  | answer_rightly
+  | slip
+  | mistype
+  | half_type
+  | next_blank
+  | pin
+  | take_hint
+  | take_whole_hint
+  | start_over
+
+// A right answer and a slip for each blank of the first puzzle.
+table guesses(field: Str) -> (Str, Str) {
+  "Bend of D" => ("10", "20")
+  "Bend of E" => ("7", "8")
+  else        => ("19", "29")
+}
+
+fn is_on_a_blank(tab: BrowserTab) -> Bool { tab.is_visible("Check") and tab.is_enabled("Check") }
+
+fn can_make(move: Move, tab: BrowserTab) -> Bool {
+  match move {
+    :start_over => tab.is_enabled("Start over")
+    :next_blank => tab.is_visible("Check")
+    :pin | :take_hint | :take_whole_hint => is_on_a_blank(tab) and tab.is_enabled("Hint")
+    else => is_on_a_blank(tab)
+  }
+}
+
+fn enter(tab: BrowserTab, typed: Str) {
+  tab.type(css("#bend"), typed)
+  tab.click("Check")
+}
+
+fn make(move: Move, tab: BrowserTab) {
+  match move {
+    :answer_rightly => enter(tab, guesses(tab.name_of(css("#bend"))).0)
+    :slip => enter(tab, guesses(tab.name_of(css("#bend"))).1)
+    :mistype => enter(tab, "x")
+    :half_type => tab.type(css("#bend"), "1")
+    :next_blank => tab.press_in(css("#bend"), "down")
+    :pin => tab.click(css(".line:last-child .pin"))
+    :take_hint => tab.click("Hint")
+    :take_whole_hint => {
+      for button in ["Hint", "Show the working", "Show the answer"] { tab.click(button) }
+    }
+    :start_over => player.start_over(tab)
+  }
+}
+
+// What's been typed, the reply to it, and the hint.
+fn work_in(tab: BrowserTab) -> List<Text>? {
+  if not is_on_a_blank(tab) { return none }
+  [tab.value(css("#bend")), player.reply(tab), tab.texts(css(".hint")).join("")]
+}
+
+test "starting over leaves both tabs as new, and other moves leave a tab's work on a blank alone" (
+  turns: List<(Bool, Move)>,
+) {
+  set_time_limit(3m)
+  (first, second) = (open_tab("/"), open_tab("/"))
+  as_new = first.screen()
+  for (is_first, move) in turns {
+    (tab, other) = if is_first { (first, second) } else { (second, first) }
+    if not can_make(move, tab) { continue }
+    work = work_in(other)
+    make(move, tab)
+    if move == :start_over {
+      expect tab.screen() == as_new and other.screen() == as_new
+    } else if is_on_a_blank(other) {
+      expect work_in(other) == work
+    } else {
+      // A circle that's filled is right, so nothing may say that it's wrong.
+      expect other.count(css("[aria-invalid=true]")) == 0 and player.reply(other) == ""
+    }
+  }
+}
