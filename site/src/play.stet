@@ -30,9 +30,9 @@ pub var reply: Reply? = none
 pub var pinned: List<Equation> = []
 pub var hint_depth = HintDepth.closed
 var pointed_at: Equation? = none
+var last_seen = @attempt
 
-// A hint is always about the selected circle, so it goes if another tab fills that in. It also
-// goes if another tab starts over, since a hint that shows has to cost the star.
+// A hint is always about the selected circle, and only shows while the save records it.
 pub live hint = if @hint_depth != :closed
     and @attempt.was_helped
     and @game.next_step(@selected) is some(step)
@@ -64,12 +64,27 @@ task follow_address {
   if number_in_address() is none { router.replace("?puzzle={wanted}") }
 }
 
+// Another tab may start this puzzle over, or fill the selected circle. Whatever was typed or said
+// here is then out of date, and could give a bend away without costing the star.
+task follow_other_tabs {
+  restart on @attempt
+
+  if @attempt.was_cleared_since(@last_seen) {
+    open(@number)
+  } else if not @can_answer {
+    start_on(@selected)
+  }
+
+  @last_seen = @attempt
+}
+
 pub fn go_to(wanted: PuzzleNumber) {
   if wanted != @number { router.push("?puzzle={wanted}") }
 }
 
 fn open(wanted: PuzzleNumber) {
   @number = wanted
+  @last_seen = @attempt
   @pinned = []
   start_on(@game.next_blank(0) else 0)
 }

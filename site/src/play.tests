@@ -1,4 +1,4 @@
-import test_tabs { BrowserTab, css, open_tab }
+import test_tabs { BrowserTab, css, open_tab, wait }
 import ./player
 
 with test_tabs
@@ -13,6 +13,9 @@ type Move =
   | take_hint
   | take_whole_hint
   | start_over
+
+// Each says whether it's the first tab that moves.
+type Turns = List<(Bool, Move)> where it.size <= 8
 
 // A right answer and a slip for each blank of the first puzzle.
 table guesses(field: Str) -> (Str, Str) {
@@ -59,15 +62,18 @@ fn work_in(tab: BrowserTab) -> List<Text>? {
   [tab.value(css("#bend")), player.reply(tab), tab.texts(css(".hint")).join("")]
 }
 
-test "starting over leaves both tabs as new, and other moves leave a tab's work on a blank alone" (
-  turns: List<(Bool, Move)>,
-) {
-  set_time_limit(3m)
+// Starting over leaves both tabs as new, and no other move disturbs a tab's work on a blank.
+fn play_in_two_tabs(turns: [(Bool, Move)]) {
   (first, second) = (open_tab("/"), open_tab("/"))
+  for tab in [first, second] { tab.set_frame_rate(1) }
+
   as_new = first.screen()
   for (is_first, move) in turns {
     (tab, other) = if is_first { (first, second) } else { (second, first) }
     if not can_make(move, tab) { continue }
+
+    // If a field goes within two seconds of a key, Stet takes it that someone is still typing.
+    wait(3s)
     work = work_in(other)
     make(move, tab)
     if move == :start_over {
@@ -79,4 +85,21 @@ test "starting over leaves both tabs as new, and other moves leave a tab's work 
       expect other.count(css("[aria-invalid=true]")) == 0 and player.reply(other) == ""
     }
   }
+}
+
+test "a tab keeps up with whatever another does" (turns: Turns) {
+  set_time_limit(3m)
+  play_in_two_tabs(turns)
+}
+
+test "a tab plays on after another has solved the puzzle and started it over" {
+  play_in_two_tabs([
+    (false, :half_type),
+    (true, :answer_rightly),
+    (true, :answer_rightly),
+    (true, :answer_rightly),
+    (true, :start_over),
+    (false, :answer_rightly),
+    (false, :start_over),
+  ])
 }

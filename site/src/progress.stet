@@ -27,6 +27,13 @@ pub fn Attempt.replay(self, puzzle: Puzzle) -> Game {
   game
 }
 
+// Play only adds to an attempt, so one that has lost anything was started over.
+pub fn Attempt.was_cleared_since(self, earlier: Attempt) -> Bool {
+  earlier.answers.any(answer => not @answers.has(answer))
+    or @slips < earlier.slips
+    or (earlier.was_helped and not @was_helped)
+}
+
 // Each blank's answer.
 fn solution_of(puzzle: Puzzle) -> List<Answer> {
   claim every answer in result {
