@@ -1,4 +1,4 @@
-import test_tabs { BrowserTab, css, open_tab }
+import test_tabs { BrowserTab, css, open_blank_tab, open_tab }
 import ./book { PuzzleNumber, recipe_for }
 import ./edition { printed }
 import ./player { choose }
@@ -66,4 +66,18 @@ test "each label is in the middle of its own circle, and is narrower than it" {
     expect disc.x < label.x and label.x + label.width < disc.x + disc.width
     expect label.y < disc.y + disc.height / 2.0 < label.y + label.height
   }
+}
+
+fn open_on_phone(width: Int, number: Int) -> BrowserTab {
+  tab = open_blank_tab()
+  tab.add_touch_screen()
+  tab.resize(width, 740)
+  tab.visit("/?puzzle={number}")
+  tab
+}
+
+test "on a small phone, a circle beside the zoom buttons can be tapped" {
+  tab = open_on_phone(320, 30)
+  tab.tap(css("#circle-M .disc"))
+  expect tab.is_visible("Bend of M")
 }
