@@ -81,3 +81,12 @@ test "on a small phone, a circle beside the zoom buttons can be tapped" {
   tab.tap(css("#circle-M .disc"))
   expect tab.is_visible("Bend of M")
 }
+
+// `point_at` fails if anything else is at its point.
+test "nothing lies over the edge of the packing, on a phone of any width" {
+  tab = open_on_phone(each(320, 360, 390, 430), 30)
+  for degrees in 0..360 by 5 {
+    angle = F64(degrees) * layout.half_turn / 180.0
+    expect tab.point_at(css(".board"), 475.0 * angle.cos(), 475.0 * angle.sin()) succeeds
+  }
+}
