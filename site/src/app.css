@@ -33,8 +33,12 @@ main {
   right: 0;
   bottom: 0;
   gap: 2px;
+
+  /* The L's empty corner lies over the packing, so taps have to pass through it. */
+  pointer-events: none;
 }
 
+.stage :global(button) { pointer-events: auto }
 .stage :global(button:first-of-type) { grid-column: 2 }
 
 .panel { grid-area: panel; display: flex; flex-direction: column; gap: 0.9rem }

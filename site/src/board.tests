@@ -1,4 +1,4 @@
-import test_tabs { BrowserTab, css, open_blank_tab, open_tab }
+import test_tabs { BrowserTab, css, open_blank_tab, open_tab, wait }
 import ./book { PuzzleNumber, recipe_for }
 import ./edition { printed }
 import ./player { choose }
@@ -80,6 +80,9 @@ test "on a small phone, a circle beside the zoom buttons can be tapped" {
   tab = open_on_phone(320, 30)
   tab.tap(css("#circle-M .disc"))
   expect tab.is_visible("Bend of M")
+  tab.tap("Zoom in")
+  wait(1s)
+  expect tab.bounding_box(css(".board")).width > 500.0
 }
 
 // `point_at` fails if anything else is at its point.
