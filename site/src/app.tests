@@ -51,6 +51,15 @@ test "on a phone, a hint isn't hidden by the keypad, and the ending isn't scroll
   expect tab.bounding_box(css(".board.solved")).y >= 0.0
 }
 
+test "in a narrow window, Tab doesn't stop on an equation that's hidden by the answer" {
+  tab = open_blank_tab()
+  tab.resize(800, 800)
+  tab.visit("/?puzzle=32")
+  tab.press_in("Hint", "tab")
+  wait(1s)
+  expect not tab.bounding_box(css(".equation:focus")).overlaps(tab.bounding_box(css(".entry")))
+}
+
 test "random use never breaks the page" {
   set_time_limit(2m)
   tab = open_tab("/?puzzle={each(1, 10, 32)}")
