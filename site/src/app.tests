@@ -60,6 +60,27 @@ test "in a narrow window, Tab doesn't stop on an equation that's hidden by the a
   expect not tab.bounding_box(css(".equation:focus")).overlaps(tab.bounding_box(css(".entry")))
 }
 
+test "the answer bar covers nothing that Tab stops on, with or without a keypad or a hint" {
+  set_time_limit(2m)
+  tab = open_blank_tab()
+  if each(false, true) { tab.add_touch_screen() }
+  tab.resize(800, 800)
+  tab.visit("/?puzzle=17")
+  if each(false, true) { tab.click("Hint") }
+  tab.focus("Puzzles")
+  var stops = 0
+  while tab.count(css(":focus")) == 1 and stops < 40 {
+    if tab.count(css(".entry :focus")) == 0 {
+      expect not tab.bounding_box(css(":focus")).overlaps(tab.bounding_box(css(".entry")))
+    }
+
+    tab.press("tab")
+    stops += 1
+  }
+
+  expect stops >= 20
+}
+
 test "random use never breaks the page" {
   set_time_limit(2m)
   tab = open_tab("/?puzzle={each(1, 10, 32)}")
