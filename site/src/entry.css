@@ -44,4 +44,7 @@ input { flex: 1; width: 0; min-width: 0; height: 2.9rem }
     border-top: 1px solid var(--border);
     background: var(--background);
   }
+
+  /* Whatever is scrolled to, or gets the focus, has to end up clear of the bar. */
+  .entry ~ :global(* *) { scroll-margin-bottom: 12rem }
 }

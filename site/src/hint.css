@@ -15,7 +15,3 @@ p { margin: 0 }
 .working { padding-left: 1.25rem; font: 1.2rem / 1.45 var(--font-math) }
 .answer { font-weight: 700 }
 .more { justify-self: start; margin-top: 0.2rem }
-
-@media (max-width: 56rem) and (min-height: 36rem) {
-  .hint { scroll-margin-bottom: 12rem }
-}
