@@ -121,9 +121,12 @@ proof fn errors_cancel(reason: Reason, xs: [Int], ys: [Int], p: Size, q: Size) {
   totals_differ(reason, xs, ys, p, q, xs.size)
 }
 
-// Any consistent labels that are right about what a step needs are right about its target too.
+// The equations that a hint shows are enough. Any labels that keep just those, fit the clues and
+// are right about what the step needs are right about its target too.
 pub proof fn step_forces_target(step: Step, packing: Packing, clues: [Clue], labels: [Int]) {
-  require is_sound(step, packing, clues) and is_consistent(labels, packing, clues)
+  require is_sound(step, packing, clues) and labels.size == packing.bends.size
+  require every equation in step.reason.equations() { holds(equation, labels) }
+  require labels.size == clues.size and every circle, clue in clues { allows(clue, labels[circle]) }
   require every circle in step.needs { labels.get(circle) == packing.bends.get(circle) }
   claim labels[step.target] == packing.bends[step.target]
 

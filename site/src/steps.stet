@@ -38,6 +38,12 @@ pub fn Reason.weight(self, circle: Int) -> Int {
 pub data Step { target: Size, reason: Reason, needs: List<Size> }
 
 pub fn Step.is_ready(self, known: [Bool]) -> Bool {
+  // A hint is about a blank, and never leans on a bend that the player can't see.
+  claim if result { @target < known.size and not known[@target] }
+  claim if result {
+    every circle in @needs { circle < known.size and known[circle] }
+  }
+
   known.get(@target) == false and @needs.all(circle => known.get(circle) == true)
 }
 

@@ -95,6 +95,23 @@ test "every line of every hint is true, even after lucky guesses out of order" {
   }
 }
 
+// Lucky guesses can fill the blanks in any order, so a player can reach each of these positions.
+test "every hint is true, whichever blanks have been filled" {
+  set_time_limit(2m)
+  start = Game(make_puzzle(recipe_for(PuzzleNumber(each(1..=puzzle_count)))))
+  blanks = List.filled_by(start.puzzle.size(), it => it).filter(it => not start.is_known[it])
+  for filled in 0..(1 << blanks.size) - 1 {
+    var game = copy start
+    for bit, circle in blanks {
+      if (filled >> bit) & 1 == 1 { game.enter(circle, start.puzzle.packing.bends[circle]) }
+    }
+
+    for chosen in blanks {
+      check_working(game.next_step(chosen) else panic("a blank is left"), game)
+    }
+  }
+}
+
 test "a last-digit hint says what to try" {
   game = Game(make_puzzle(recipe_for(10)))
   step = game.next_step(0) else panic("the puzzle isn't solved")
