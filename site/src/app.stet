@@ -18,6 +18,10 @@ const config = site.Config { base: "./" }
 // No handler clears a puzzle's answers unless the player has agreed to it.
 claim before Progress.forget { dialog.confirm returned true }
 
+// Nor can one get round that by making an empty save, or by writing to storage in its own way.
+claim never uses Progress.new except [play.saved]
+claim never uses Storage.set except [play.submit, play.ask_for_hint, play.start_over]
+
 view Page() {
   var shows_shelf = false
   var shows_guide = false

@@ -11,7 +11,7 @@ import ./verdict { judge }
 pub data Reply { text: Text, is_good: Bool }
 pub type HintDepth = closed | equations | working | answer
 
-live saved = storage.slot("progress", Progress {})
+live saved = storage.slot("progress", Progress())
 
 pub live progress = @saved.value
 

@@ -80,9 +80,23 @@ pub proof fn standing_agrees_with_the_board(attempt: Attempt, puzzle: Puzzle) {
   claim (standing == :starred) == (not has_blank and attempt.slips == 0 and not attempt.was_helped)
 }
 
-// Its keys come from `save_key`.
-pub data Progress { attempts: Map<Int, Attempt> = Map() }
+// Its keys come from `save_key`. The map is private, so that only the methods here can change it.
+pub type Progress { attempts: Map<Int, Attempt> = Map() }
+  // Only starting over loses an answer, a slip or a hint, even if other methods are added.
+  claim every method except [forget] { loses_nothing(old self, self) }
+
 pub Progress is Json
+
+spec fn loses_nothing(before: Progress, after: Progress) -> Bool {
+  every number: PuzzleNumber {
+    (was, now) = (before.attempt(number), after.attempt(number))
+    now.slips >= was.slips
+      and (now.was_helped or not was.was_helped)
+      and every answer in was.answers { now.answers.has(answer) }
+  }
+}
+
+pub fn Progress.new() -> Progress { Progress {} }
 
 pub fn Progress.attempt(self, number: PuzzleNumber) -> Attempt {
   @attempts.get(save_key(number)) else Attempt {}
