@@ -27,7 +27,7 @@ test "each kind of mistake is explained, and fills nothing" {
   }
 }
 
-test "a half-typed answer stays with its circle, and doesn't follow to another" {
+test "a half-typed answer stays while its circle is chosen, and doesn't follow to another" {
   tab = open_tab("/")
   tab.type("Bend of D", "1")
   choose(tab, "D")

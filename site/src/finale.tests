@@ -1,4 +1,5 @@
 import test_tabs { BrowserTab, css, open_blank_tab, open_tab, wait }
+import ./edition { printed }
 import ./player { answer, solve_first_puzzle }
 
 with test_tabs
@@ -35,6 +36,30 @@ test "the sketch holds still until the last answer, and then relaxes to true siz
   expect solved_radii(tab) == true_radii
   bends = tab.texts(css(".bead text")).filter_map(text => text.to_int()).sorted()
   expect bends[..12] == [3, 6, 7, 7, 10, 10, 15, 15, 19, 19, 22, 22]
+}
+
+test "every solved puzzle ends up drawn at its true sizes, on the board and on the shelf" {
+  set_time_limit(2m)
+  tab = open_blank_tab()
+  tab.set_frame_rate(1)
+  for number in 1..=32 {
+    bends = printed(number).true_bends()
+    answers = List.filled_by(bends.size, i => `{"circle":` + "{i}" + `,"bend":` + "{bends[i]}}")
+    attempt = `{"answers":[` + answers.join(",") + "]}"
+    tab.store(:local, "progress", `{"attempts":` + "[[{printed(number).save_key},{attempt}]]}")
+    tab.visit("/?puzzle={number}")
+    wait(4s)
+    sizes = bends.map(bend => 480.0 * F64(-bends[0]) / F64(bend))
+    for circle in 1..bends.size {
+      expect radius(tab, ".board .bead:nth-of-type({circle}) circle").is_near(sizes[circle], 1e-6)
+    }
+
+    tab.click("Puzzles")
+    for circle in 1..=3 {
+      drawn = radius(tab, ".thumbnail .bead:nth-of-type({circle}) circle")
+      expect drawn.is_near(sizes[circle], 1e-6)
+    }
+  }
 }
 
 test "the slider takes over from the animation, and can go back to the sketch" {
