@@ -6,6 +6,16 @@ A number puzzle on nested touching circles. Each circle has a *bend*, which is 1
 
 You get a sketch that isn't to scale, a few bends, and clues to the rest. Find them all, and the sketch relaxes into its true proportions, and its gaps fill with hundreds more circles.
 
+## Open questions
+
+The spec doesn't settle these, so they're for the owner.
+
+- **Should starting over give the star back?** It does, so a player can take every hint, start over and retype the answers. The alternative is to remember hints for good.
+- **How far from the truth must a sketch be?** Its pose doesn't depend on the bends, but some circles land near their true sizes. Given the rim's bend, a ruler and the clues get about three blanks in ten, though never a whole puzzle. The alternative is to pick sketches that mislead.
+- **Should a chapter's techniques be the only way through?** Three equations at once finish puzzles 25 to 32 with no clue, though their advice says that it takes last digits. Puzzle 24's hints use a clue that it doesn't need. The alternatives are softer wording, or new puzzles, which cost players their saves.
+- **Should unchecked work be kept?** A half-typed answer goes on choosing another circle, and pins go on a reload or another puzzle. The alternative is to save them as pencil marks.
+- **Should the page say when a save can't be read?** One bad field hides all 32 attempts, and play starts afresh without a word. The next save moves the old text to the key `progress.unread`. The alternatives are a notice, or saving each puzzle separately.
+
 ## How to play
 
 Choose a circle, type its bend and press Enter. ↑ and ↓ move between the blanks, and a touch screen gets a keypad.
@@ -20,19 +30,19 @@ Choose a circle, type its bend and press Enter. ↑ and ↓ move between the bla
 
 | Rule | Proved, for any puzzle | Only tested |
 |-|-|-|
-| Every bend is a whole number from a real packing | The bends keep the rule of sums in every listed equation. The first four, and each later circle with its trio, satisfy Descartes' theorem. The rim is negative, and the rest are positive. | That the circles touch, don't overlap, and end at their true sizes. That's tried on all 32 with their gaps filled, at five points from sketch to truth. The true sizes are read back from the page for puzzle 1. |
+| Every bend is a whole number from a real packing | The bends keep the rule of sums in every listed equation. The first four, and each later circle with its trio, satisfy Descartes' theorem. The rim is negative, and the rest are positive. | That the circles touch, don't overlap, and end at their true sizes. That's tried on all 32 with their gaps filled, at five points from sketch to truth. The true sizes are read back from the page for all 32. |
 | The equations are those in the drawing | A circle's list has just those of the packing's equations that it's in and that still have a blank. | That the trios and pairs that touch in each of the 32 sketches are exactly the packing's equations, and that other circles are clearly apart. |
-| Each step needs at most two linked equations | Whichever blanks have been filled, there's a next step until none is left. It uses one or two of the packing's equations, and those force its answer from the known bends and the clues. | That the hint shows both equations, and that they and its written working are true. Hints are followed to the end of all 32. |
+| Each step needs at most two linked equations | Whichever blanks have been filled, there's a next step until none is left. It uses one or two of the packing's equations, and those alone force its answer from the known bends and the clues. | That the hint shows both equations, and that they and its written working are true. The working is checked in every position of all 32, and the page's hints are followed to the end of each. |
 | A puzzle has one answer | No other numbers agree with all of the givens, the clues and the equations. | That a clue is written as the proof understands it, for every bend of up to three digits. |
 | A circle takes its true bend, and nothing else | A number is judged right exactly when it's the circle's bend. Once it's saved and replayed, a blank is filled just in that case, and no other circle changes. No save can put up a wrong label. | Reading the number from what's typed, the reply's wording, and the browser's storage. |
 | The sketch doesn't reveal true sizes | A blank has no label. While any blank is left, the game picks the sketch's pose to draw, and the puzzle's standing isn't "solved", whatever was saved. | That the page draws that pose and shows only clues in the blanks, and that the sketch differs from the truth, for all 32. That the shelf checks each save against the right puzzle's solution, and pictures only those that are solved. |
-| A star means no slips and no hints | A puzzle has a star exactly when no blank is left and no slip or hint is saved. A slip is exactly a wrong number that fits the clue. No later answer or hint clears a slip or a hint. | That showing a hint saves it, even with two tabs open, and that the star is drawn. |
-| Progress isn't lost | An answer, a hint or starting over changes no other puzzle's save, and the first two remove no answer. No handler starts a puzzle over without a yes to its question. The next puzzle is an unsolved one, unless all are solved. | That all 32 puzzles are still those in site/src/golden/book.txt, and that saves outlast a reload. |
+| A star means no slips and no hints | A puzzle has a star exactly when no blank is left and no slip or hint is saved. A slip is exactly a wrong number that fits the clue. No later answer or hint clears a slip or a hint. | That showing a hint saves it, that starting over clears a hint, its answer and any reply from another open tab too, and that the star is drawn. |
+| Progress isn't lost | An answer, a hint or starting over changes no other puzzle's save, and no method of a save but starting over loses anything. No handler starts a puzzle over without a yes in a dialog. Only the three functions for those changes write to storage. The next puzzle is an unsolved one, unless all are solved. | That those three functions write just that change, to the right puzzle. That all 32 puzzles are still those in site/src/golden/book.txt, and that saves outlast a reload. |
 | Each puzzle needs what its chapter names | Nothing. A puzzle with every bend given would pass the proofs above. | A separate, plain solver finishes each of the 32 with its chapter's techniques, and is stuck without any one of them. Each has three to five givens. |
 
-**Where the proofs stop.** Apart from the question before starting over, they're about the rules' functions, for calls that return. That the page passes those the right values, and draws their answers, is only tested, and so are the remainders listed at the end. A packing's first four bends are checked at run time, as its recipe is made, and the proofs start from there. A save's slips and hints are taken at its word.
+**Where the proofs stop.** Apart from the question before starting over, and the limit on what may write to storage, they're about the rules' functions, for calls that return. That the page passes those the right values, and draws their answers, is only tested, and so are the remainders listed at the end. A packing's first four bends are checked at run time, as its recipe is made, and the proofs start from there. A save's slips and hints are taken at its word.
 
-**What "needs" means.** The solver may combine any two equations, or try all that the clues allow in any one. Someone who solves three or more equations at once may still get through the last chapter without a clue.
+**What "needs" means.** The solver may combine any two equations, or try all that the clues allow in any one. Someone who solves three equations at once can get through all of the last chapter without a clue.
 
 ## Working on it
 
