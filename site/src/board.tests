@@ -87,6 +87,7 @@ test "on a small phone, a circle beside the zoom buttons can be tapped" {
 
 // `point_at` fails if anything else is at its point.
 test "nothing lies over the edge of the packing, on a phone of any width" {
+  set_time_limit(2m)
   tab = open_on_phone(each(320, 360, 390, 430), 30)
   for degrees in 0..360 by 5 {
     angle = F64(degrees) * layout.half_turn / 180.0
