@@ -6,25 +6,35 @@ A number puzzle on nested touching circles. Each circle has a *bend*, which is 1
 
 You get a sketch that isn't to scale, a few bends, and clues to the rest. Find them all, and the sketch relaxes into its true proportions, and its gaps fill with hundreds more circles.
 
-## Open questions
-
-The spec doesn't settle these, so they're for the owner.
-
-- **Should starting over give the star back?** It does, so a player can take every hint, start over and retype the answers. The alternative is to remember hints for good.
-- **How far from the truth must a sketch be?** Its pose doesn't depend on the bends, but some circles land near their true sizes. Given the rim's bend, a ruler and the clues get about three blanks in ten, though never a whole puzzle. The alternative is to pick sketches that mislead.
-- **Should a chapter's techniques be the only way through?** Three equations at once finish puzzles 25 to 32 with no clue, though their advice says that it takes last digits. Puzzle 24's hints use a clue that it doesn't need. The alternatives are softer wording, or new puzzles, which cost players their saves.
-- **Should unchecked work be kept?** A half-typed answer goes on choosing another circle, and pins go on a reload or another puzzle. The alternative is to save them as pencil marks.
-- **Should the page say when a save can't be read?** One bad field hides all 32 attempts, and play starts afresh without a word. The next save moves the old text to the key `progress.unread`. The alternatives are a notice, or saving each puzzle separately.
-
 ## How to play
 
 Choose a circle, type its bend and press Enter. ↑ and ↓ move between the blanks, and a touch screen gets a keypad.
 
 - **Clues.** Each `?` hides one digit, so `??7` has three digits and ends in 7. A bend of one digit shows only `?`.
 - **Equations.** The chosen circle's equations are listed beside the drawing. Point at one to see its circles, or pin it to keep it in view.
-- **Hints** show the one or two equations for the next step, then the working, and then the answer.
+- **Hints** show the one or two equations for the next step, then the working, and then the answer. No line of working begins with a negative multiple of a blank, and its words say how to get the last line from those above it.
 - **Stars.** A wrong answer is turned down at once, and counts as a slip if it fit the clue. No slips and no hints earns a star. Starting over clears all three.
-- **Puzzles.** There are 32, each from a different packing, in four chapters: one equation, last digits, two equations, and both together. `?puzzle=17` links to one. Progress is saved in the browser.
+- **Puzzles.** The book has 32, each from a different packing, in four chapters: one equation, last digits, two equations, and both together. `?puzzle=17` links to one. Progress is saved in the browser.
+- **The shelf** has a numbered tile for each, which shows its true picture once it's solved.
+
+## Fresh puzzles
+
+Each chapter also has fresh puzzles, numbered 1 to 999, which are played just as the book's are. A number means the same puzzle for everyone, on every visit.
+
+- **What's in one.** It needs the techniques that its chapter names, and no other. It has three to five givens, and bends of at most three digits. Counting the rim, it has 9 to 12 circles in the first two chapters, and 11 to 16 in the last two.
+- **What's fresh about it.** None uses one of the book's packings, or a multiple of one. No two of any ten in a row share a packing, even going round from 999 to 1. No two have the same set of bends with the same ones given.
+- **Its address.** `?fresh=3-417` opens the third chapter's number 417. If the address also names a real book puzzle, that wins. One that names no real puzzle opens the book's first unsolved one, or else puzzle 1.
+- **"Next puzzle"** opens the chapter's next unsolved fresh puzzle, going round from 999 to 1, and the page says so if none is left. In the book it stays in the book, and once all 32 are solved, "Fresh puzzle" takes its place.
+- **"Fresh puzzle"** opens the chapter's lowest-numbered unsolved one, and is disabled if there's none. The shelf has that button for each chapter.
+- **On the shelf,** a chapter counts its solved fresh puzzles and their stars, apart from the book's 32. Its eight highest-numbered that are started or solved get tiles. As in the book, it takes a right answer to start one.
+
+## Limits
+
+- **Starting over gives the star back,** so a player can take every hint, start over and retype the answers.
+- **Some circles in a sketch land near their true sizes,** though its pose doesn't depend on the bends. Given the rim's bend, a ruler and the clues get about three of the book's blanks in ten, but never a whole puzzle of it.
+- **"Needs" means within steps of at most two equations.** Three equations at once finish puzzles 25 to 32 with no clue. A hint may take a short cut by last digits that the puzzle doesn't need, as puzzle 24's do.
+- **Half-typed answers and pins aren't saved.** A half-typed answer goes on choosing another circle, and pins go on a reload or another puzzle.
+- **An unreadable save is set aside without a notice.** One bad field hides every attempt, and play starts afresh. The next save moves the old text to the key `progress.unread`.
 
 ## The rules that it keeps
 
