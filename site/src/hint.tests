@@ -73,8 +73,16 @@ test "a hint doubles an equation where subtracting wouldn't do" {
   choose(tab, "C")
   tab.click("Hint")
   tab.click("Show the working")
-  expect tab.texts(css(".working")) == ["B − 2C = −32", "C − 2B = −20", "−3C = −84"]
+  expect tab.texts(css(".working")) == ["2C − B = 32", "2B − C = 20", "3C = 84"]
   expect tab.is_visible("Double the first and add the second, to get rid of B.")
+}
+
+test "a hint subtracts whichever way round leaves a positive multiple of its blank" {
+  tab = open_tab("/?puzzle=30")
+  tab.click("Hint")
+  tab.click("Show the working")
+  expect tab.texts(css(".working")) == ["D − 2R − 2A − 2B = −22", "D − 2R − 2B = 56", "2A = 78"]
+  expect tab.is_visible("Subtract the first from the second, to get rid of D, R and B.")
 }
 
 test "hints alone lead through the whole book, by the steps that each chapter names" {

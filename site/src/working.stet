@@ -22,7 +22,7 @@ pub fn work_out(step: Step, game: Game) -> List<Passage> {
   match step.reason {
     :single(equation) => work_single(equation, step.target, game)
     :digits(equation, other) => work_digits(equation, step.target, other, game)
-    :linked(first, second, link) => work_linked(first, second, link, game)
+    :linked(first, second, link) => work_linked(first, second, link, step.target, game)
   }
 }
 
@@ -60,22 +60,58 @@ fn work_digits(equation: Equation, target: Int, other: Int, game: Game) -> List<
   ]
 }
 
-fn work_linked(first: Equation, second: Equation, link: Link, game: Game) -> List<Passage> {
+fn work_linked(
+  first: Equation,
+  second: Equation,
+  link: Link,
+  target: Int,
+  game: Game,
+) -> List<Passage> {
   sum = Reason.linked(first, second, link)
   dropped =
     game.blanks_in(first).filter(circle => sum.weight(circle) == 0).map(circle => letter(circle))
-  operation = match link {
-    :subtract => "Subtract the second from the first"
-    :double_and_add => "Double the first and add the second"
+
+  // Each line is multiplied by a sign, so that it begins with a positive multiple of a blank.
+  sum_sign = if sum.weight(target) < 0 { -1 } else { 1 }
+  var first_sign = leading_sign(first, game), second_sign = leading_sign(second, game)
+  (first_times, second_times) = (sum_sign * link.first_times, sum_sign * link.second_times)
+
+  // Nobody subtracts both lines. Where it would take that, each has blanks of both signs, so it can
+  // be written the other way round.
+  if first_times * first_sign < 0 and second_times * second_sign < 0 {
+    first_sign = -first_sign
+    second_sign = -second_sign
   }
 
+  operation = combining(first_times * first_sign, second_times * second_sign)
   [
     Passage {
       words: "In each, put the blanks on one side.",
-      lines: [tidy(:single(first), game), tidy(:single(second), game)],
+      lines: [
+        tidy(:single(first), game, divisor: first_sign),
+        tidy(:single(second), game, divisor: second_sign),
+      ],
     },
-    Passage { words: "{operation}, to get rid of {listing(dropped)}.", lines: [tidy(sum, game)] },
+    Passage {
+      words: "{operation}, to get rid of {listing(dropped)}.",
+      lines: [tidy(sum, game, divisor: sum_sign)],
+    },
   ]
+}
+
+// An equation's trio counts as negative, so it's turned round if all of its blanks are there.
+fn leading_sign(equation: Equation, game: Game) -> Int {
+  if game.blanks_in(equation).all(circle => equation.trio.has(circle)) { -1 } else { 1 }
+}
+
+table combining(first_times: Int, second_times: Int) -> Str {
+  1  | 1  => "Add the first and the second"
+  1  | -1 => "Subtract the second from the first"
+  -1 | 1  => "Subtract the first from the second"
+  2  | 1  => "Double the first and add the second"
+  2  | -1 => "Double the first and subtract the second"
+  -2 | 1  => "Double the first and subtract it from the second"
+  _  | _  => panic("no link combines two lines in that way")
 }
 
 // An equation with its blanks on the left and one number on the right, such as "E − 2B = 60".
@@ -90,7 +126,7 @@ fn tidy(reason: Reason, game: Game, divisor: Int = 1) -> Text {
   }
 
   var left = ""
-  for circle in blanks.sorted_by(circle => reason.weight(circle) < 0) {
+  for circle in blanks.sorted_by(circle => reason.weight(circle) / divisor < 0) {
     left.add(term(reason.weight(circle) / divisor, letter(circle), is_first: left.is_empty()))
   }
 

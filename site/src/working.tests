@@ -42,6 +42,7 @@ fn check_working(step: Step, game: Game) {
   for line in lines {
     (left, right) = line.cut_text(" = ")
     expect evaluate(left, bends) == evaluate(right else panic("not an equation"), bends)
+    expect not line.starts_with("−") and not line.starts_with("-")
   }
 
   // The last line has only the target left to find, and perhaps a blank that clues settle.
@@ -51,6 +52,38 @@ fn check_working(step: Step, game: Game) {
     == if step.reason is :digits(_, _) { 2 } else { 1 }
   expect not passages.any(passage => passage.words.ends_with(" ."))
   if step.reason is :digits(_, _) { check_trial(passages[1].words, last, game) }
+  if step.reason is :linked(_, _, _) { check_combining(passages[1].words, lines) }
+}
+
+// How many of each letter a tidied line has, and then the number on its right.
+fn multiples_in(line: Str) -> List<Int> {
+  (left, some(right)) = line.cut_text(" = ") else panic("not an equation")
+  multiples = List.filled_by(16, circle => {
+    evaluate(left, List.filled_by(16, other => if other == circle { 1 } else { 0 }))
+  })
+
+  multiples + [evaluate(right, [])]
+}
+
+// Does to the first two lines as told by "Subtract the first from the second, to get rid of B."
+fn check_combining(advice: Str, lines: [Text]) {
+  (operation, some(named)) = advice.cut_text(", to get rid of ") else panic("not an operation")
+  [first, second, last] = lines.map(line => multiples_in(line)) else panic("not three lines")
+  combined = List.filled_by(first.size, i => match operation {
+    "Add the first and the second" => first[i] + second[i]
+    "Subtract the second from the first" => first[i] - second[i]
+    "Subtract the first from the second" => second[i] - first[i]
+    "Double the first and add the second" => 2 * first[i] + second[i]
+    "Double the first and subtract the second" => 2 * first[i] - second[i]
+    "Double the first and subtract it from the second" => second[i] - 2 * first[i]
+    else => panic("not an operation")
+  })
+
+  expect combined == last
+  for circle in 0..16 {
+    is_gone = last[circle] == 0 and (first[circle] != 0 or second[circle] != 0)
+    expect named.contains(letter(circle)) == is_gone
+  }
 }
 
 // Does as told by "Try R = −1, −2, …, −9. Only one makes B fit its clue, ?5."
