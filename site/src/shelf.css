@@ -33,6 +33,19 @@ p { margin: 0 0 0.6rem }
 
 .cover.started { border-style: solid; background: var(--trio-tint) }
 
+.tag {
+  position: absolute;
+  bottom: -0.3rem;
+  left: -0.3rem;
+  min-width: 1.5rem;
+  padding: 0 0.3rem;
+  border: 1px solid var(--line);
+  border-radius: 0.75rem;
+  background: var(--blank);
+  font: 1rem / 1.4rem var(--font-math);
+  text-align: center;
+}
+
 .star { position: absolute; top: -0.3rem; right: -0.3rem; color: var(--trio-edge) }
 .star :global(svg) { fill: currentColor }
 

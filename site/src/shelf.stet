@@ -50,6 +50,7 @@ view Tile(number: PuzzleNumber, on.open) {
   >
     if @standing.is_solved {
       <Thumbnail number={number}/>
+      <span class="tag">"{number}"</span>
       if @standing == :starred { <span class="star"><Icon name={icons.star}/></span> }
     } else {
       <span class="cover" class.started={@standing == :started}>"{number}"</span>

@@ -16,6 +16,7 @@ test "the list shows what's solved and started, and only a solved puzzle has a p
   expect tab.is_visible(if is_helped { "Puzzle 1, solved" } else { "Puzzle 1, solved with a star" })
   expect tab.count(css(".star")) == if is_helped { 0 } else { 1 }
   expect tab.is_visible("Puzzle 2, started") and tab.count(css(".thumbnail")) == 1
+  expect tab.texts(css(".tile")) == List.filled_by(32, i => "{i + 1}")
 
   // Circle C has a bend of 3 in a rim of -2, so it's two thirds of the rim's 480.
   radius = tab.attribute(css(".thumbnail .bead:nth-of-type(3) circle"), "r")?.to_float()
