@@ -40,6 +40,18 @@ pub fn Puzzle.new(take packing: Packing) -> Puzzle {
   Puzzle { is_given: List.filled(clues.size, true), route: [], packing, clues, steps }
 }
 
+// It's none if those givens leave no route to the end.
+pub fn Puzzle.with_givens(take packing: Packing, is_given: [Bool]) -> Puzzle? {
+  require is_given.size == packing.bends.size
+  claim if result is some(puzzle) {
+    identical(puzzle.packing, packing) and puzzle.is_given == is_given
+  }
+
+  all_given = Puzzle(packing)
+  route = try easiest_route(all_given.steps, is_given)
+  Puzzle { ..all_given, is_given, route }
+}
+
 pub fn Puzzle.size(self) -> Size { @is_given.size }
 
 // Turns a given into a blank, but only if that leaves a route to the end that `suits` accepts.

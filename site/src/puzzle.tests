@@ -30,3 +30,10 @@ test "no step is ready when everything is known" {
   puzzle = small_puzzle()
   expect puzzle.ready_steps(puzzle.is_given).is_empty()
 }
+
+test "a puzzle can be made straight from its givens, unless they're too few" {
+  packing = small_puzzle().packing
+  puzzle = Puzzle.with_givens(packing, [true, true, true, false, false, false])
+  expect puzzle?.route.map(step => step.target).sorted() == [3, 4, 5]
+  expect Puzzle.with_givens(packing, [true, true, false, false, false, false]) is none
+}

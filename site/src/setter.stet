@@ -40,7 +40,7 @@ pub fn sketch_pose(seed: Int) -> Pose {
 // If no try meets the recipe's challenge, the result is an easier puzzle.
 pub fn make_puzzle(recipe: Recipe) -> Puzzle {
   var rng = random.stream(recipe.seed, 1)
-  all_given = Puzzle(grow_packing(recipe, edit rng))
+  all_given = Puzzle(grow_packing(recipe.root, recipe.circles, sketch_pose(recipe.seed), edit rng))
   var puzzle = hide_bends(all_given, recipe.challenge, edit rng)
   for _ in 1..max_tries {
     if challenge_of(puzzle.route) == recipe.challenge { break }
@@ -51,10 +51,10 @@ pub fn make_puzzle(recipe: Recipe) -> Puzzle {
 }
 
 // Gaps are chosen by how roomy they are in the sketch, and never by their true sizes.
-fn grow_packing(recipe: Recipe, edit rng: Rng) -> Packing {
-  var packing = Packing(recipe.root)
-  while packing.bends.size < recipe.circles {
-    discs = layout.place(packing.equations, sketch_pose(recipe.seed))
+pub fn grow_packing(root: Root, circles: Int, sketch: Pose, edit rng: Rng) -> Packing {
+  var packing = Packing(root)
+  while packing.bends.size < circles {
+    discs = layout.place(packing.equations, sketch)
     chances = packing.gaps.map(gap => {
       radius = layout.across(gap.trio, gap.twin, discs).radius()
       if radius < least_radius { 0.0 } else { radius.powi(4) }

@@ -1,0 +1,56 @@
+// The fresh puzzles. Any change to what a seed grows would change the puzzles that players have.
+import random
+import ./book { Chapter }
+import ./layout { Pose }
+import ./packing { Packing, Root }
+import ./setter { grow_packing, sketch_pose }
+
+// Past these, few packings fit 16 circles into three digits, or look well in their true sizes.
+const largest_rim = 40
+const max_root_smallness = 5
+
+// Each packing within those limits, once, and none that's a multiple of another. The book's are
+// among them, so that replacing a puzzle there can't move the rest. No listed seed picks one.
+const roots: List<List<Int>> = list_roots()
+
+fn list_roots() -> List<List<Int>> {
+  var found = List<List<Int>>()
+  for size in 1..=largest_rim {
+    largest = max_root_smallness * size
+    for a in size + 1..=largest {
+      for b in a..=largest {
+        // Descartes' theorem is a quadratic in the fourth bend, and this takes its lesser answer.
+        square = a * b - size * (a + b)
+        if square < 0 or square.isqrt().pow(2) != square { continue }
+        c = a + b - size - 2 * square.isqrt()
+        if b <= c <= largest and size.gcd(a).gcd(b).gcd(c) == 1 { found.push([-size, a, b, c]) }
+      }
+    }
+  }
+
+  found
+}
+
+// The inner three are shuffled, so that their letters don't tell which is largest.
+pub fn root_for(seed: Int) -> Root {
+  var rng = random.stream(seed, 2)
+  var bends = roots[rng.below(roots.size)].map(bend => i16(bend))
+  rng.shuffle(edit bends[1..])
+  Root { outer: bends[0], a: bends[1], b: bends[2], c: bends[3] }
+}
+
+table circle_range(chapter: Chapter) -> (Int, Int) {
+  :one_equation or :last_digits   => (9, 12)
+  :two_equations or :all_together => (11, 16)
+}
+
+pub fn packing_for(chapter: Chapter, seed: Int) -> Packing {
+  grow(chapter, seed, sketch_pose(seed))
+}
+
+fn grow(chapter: Chapter, seed: Int, sketch: Pose) -> Packing {
+  var rng = random.stream(seed, 1)
+  (fewest, most) = circle_range(chapter)
+  circles = fewest + rng.below(most - fewest + 1)
+  grow_packing(root_for(seed), circles, sketch, edit rng)
+}
