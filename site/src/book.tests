@@ -1,6 +1,7 @@
 import ./edition { Printed, printed }
-import ./layout
+import ./layout { Pose }
 import ./notation { letter, signed }
+import ./packing { Packing }
 import ./setter { challenge_of, make_puzzle, sketch_pose }
 import ./solver { can_finish }
 
@@ -58,13 +59,16 @@ test "a player needs each technique that the chapter names, and no other" {
   expect can_finish(puzzle, [:clues, :links])
 }
 
-test "each sketch is legible and well packed, and is clearly not to scale" {
-  chosen = recipes[each(0..puzzle_count)]
-  packing = make_puzzle(chosen).packing
-  sketch = layout.place(packing.equations, sketch_pose(chosen.seed))
+pub fn expect_legible_and_not_to_scale(packing: Packing, pose: Pose) {
+  sketch = layout.place(packing.equations, pose)
   truth = layout.place(packing.equations, layout.true_pose(packing.bends, 0.0))
   expect sketch.all(disc => disc.radius() >= 0.066)
   expect packing.gaps.all(gap => layout.across(gap.trio, gap.twin, sketch).radius() <= 0.15)
   scales = List.filled_by(sketch.size, circle => truth[circle].radius() / sketch[circle].radius())
   expect scales.any(scale => (scale - 1.0).abs() > 0.1)
+}
+
+test "each sketch is legible and well packed, and is clearly not to scale" {
+  chosen = recipes[each(0..puzzle_count)]
+  expect_legible_and_not_to_scale(make_puzzle(chosen).packing, sketch_pose(chosen.seed))
 }

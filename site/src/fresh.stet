@@ -1,9 +1,55 @@
-// The fresh puzzles. Any change to what a seed grows would change the puzzles that players have.
+// The fresh puzzles. Finding one that needs just its chapter's techniques can take thousands of
+// tries, so fresh.txt lists the seeds and givens that do. Any change to what a seed grows would
+// change the puzzles that players have.
 import random
 import ./book { Chapter }
 import ./layout { Pose }
+import ./notation { letter }
 import ./packing { Packing, Root }
+import ./puzzle { Puzzle }
 import ./setter { grow_packing, sketch_pose }
+
+// How many each chapter has.
+pub const fresh_count = 999
+
+pub type FreshNumber = Int where 1 <= it <= fresh_count
+
+const list_file: [u8] = embed "fresh.txt"
+const listings: List<Text> = read_listings(list_file.utf8_lossy())
+
+fn read_listings(text: Str) -> List<Text> {
+  var found = List<Text>()
+  for line in text.lines() {
+    if not line.starts_with("#") { found.extend(line.words().list()[1..].map(word => "{word}")) }
+  }
+
+  found
+}
+
+fn listing(chapter: Chapter, number: FreshNumber) -> Str {
+  listings[Int(chapter) * fresh_count + number - 1]
+}
+
+pub fn seed_for(chapter: Chapter, number: FreshNumber) -> Int {
+  listing(chapter, number).cut(':').0.to_int() else panic("a listing begins with its seed")
+}
+
+// A puzzle without its steps, which is enough to check a save against, and far quicker to make.
+pub data Outline { packing: Packing, is_given: List<Bool> }
+  where is_given.size == packing.bends.size
+
+pub fn outline_for(chapter: Chapter, number: FreshNumber) -> Outline {
+  packing = packing_for(chapter, seed_for(chapter, number))
+  givens = listing(chapter, number).cut(':').1 else panic("a listing ends with its givens")
+  is_given = List.filled_by(packing.bends.size, circle => givens.contains(letter(circle)))
+  Outline { packing, is_given }
+}
+
+pub fn puzzle_for(chapter: Chapter, number: FreshNumber) -> Puzzle {
+  outline = outline_for(chapter, number)
+  Puzzle.with_givens(outline.packing, outline.is_given)
+    else panic("every listed puzzle can be finished")
+}
 
 // Past these, few packings fit 16 circles into three digits, or look well in their true sizes.
 const largest_rim = 40

@@ -17,7 +17,7 @@ fn filled(root: Root) -> Packing {
   packing
 }
 
-fn touch(p: Disc, q: Disc) -> Bool {
+pub fn touch(p: Disc, q: Disc) -> Bool {
   (p.x - q.x).hypot(p.y - q.y).is_near((1.0 / p.bend + 1.0 / q.bend).abs(), tolerance)
 }
 
@@ -42,7 +42,7 @@ fn expect_true_sizes(discs: [Disc], bends: [Int]) {
 }
 
 // The space between two circles, or between a circle and the rim. It's negative if they cross.
-fn clearance(p: Disc, q: Disc) -> F64 {
+pub fn clearance(p: Disc, q: Disc) -> F64 {
   distance = (p.x - q.x).hypot(p.y - q.y)
   if p.bend < 0.0 { p.radius() - distance - q.radius() } else { distance - p.radius() - q.radius() }
 }
@@ -71,17 +71,20 @@ test "all the way from the sketch to the truth, circles touch their trios and ne
   expect_packed(place(packing.equations, pose), packing.equations)
 }
 
-test "every puzzle stays packed as it relaxes, with its gaps filled, and ends at its true sizes" {
-  set_time_limit(2m)
-  recipe = recipe_for(PuzzleNumber(each(1..=puzzle_count)))
-  packing = Gasket(make_puzzle(recipe).packing, full_fineness).packing
-  sketch = sketch_pose(recipe.seed)
+pub fn expect_to_relax(packing: Packing, sketch: Pose) {
   for quarters in 0..=4 {
     pose = sketch.toward(true_pose(packing.bends, sketch.rotation), F64(quarters) / 4.0)
     discs = place(packing.equations, pose)
     expect_packed(discs, packing.equations)
     if quarters == 4 { expect_true_sizes(discs, packing.bends) }
   }
+}
+
+test "every puzzle stays packed as it relaxes, with its gaps filled, and ends at its true sizes" {
+  set_time_limit(2m)
+  recipe = recipe_for(PuzzleNumber(each(1..=puzzle_count)))
+  packing = Gasket(make_puzzle(recipe).packing, full_fineness).packing
+  expect_to_relax(packing, sketch_pose(recipe.seed))
 }
 
 // Reads the equations off a drawing, as a player would: any touching trio that two others touch.
@@ -103,14 +106,17 @@ fn equations_seen(discs: [Disc]) -> List<Equation> {
   seen.sorted_by(equation => equation.circle)
 }
 
-test "every sketch shows exactly its listed equations, and no circles that only seem to touch" {
-  recipe = recipe_for(PuzzleNumber(each(1..=puzzle_count)))
-  equations = make_puzzle(recipe).packing.equations
-  discs = place(equations, sketch_pose(recipe.seed))
+pub fn expect_only_its_equations(equations: [Equation], sketch: Pose) {
+  discs = place(equations, sketch)
   expect equations_seen(discs) == equations
 
   // On a phone, this much space is about five pixels.
   for i, p in discs {
     expect discs[i + 1..].all(q => touch(p, q) or clearance(p, q) >= 0.03)
   }
+}
+
+test "every sketch shows exactly its listed equations, and no circles that only seem to touch" {
+  recipe = recipe_for(PuzzleNumber(each(1..=puzzle_count)))
+  expect_only_its_equations(make_puzzle(recipe).packing.equations, sketch_pose(recipe.seed))
 }
