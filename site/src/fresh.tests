@@ -7,6 +7,10 @@ import ./solver { can_finish }
 
 pub fn fresh_numbers() -> List<FreshNumber> { List.filled_by(999, i => FreshNumber(i + 1)) }
 
+pub fn all_roots() -> List<Root> {
+  roots.map(it => Root { outer: i16(it[0]), a: i16(it[1]), b: i16(it[2]), c: i16(it[3]) })
+}
+
 pub fn as_listed(chapter: Chapter, number: Int) -> Text { listing(chapter, FreshNumber(number)) }
 
 test "the roots are whole packings, each listed once, and none is a multiple of another" {

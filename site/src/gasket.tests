@@ -1,4 +1,7 @@
-import ./book { PuzzleNumber, puzzle_count, recipe_for }
+import ./book { Chapter, PuzzleNumber, puzzle_count, recipe_for }
+import ./fresh { FreshNumber }
+import ./layout
+import ./setter { sketch_pose }
 
 // Follows the rule of sums on remainders alone, which reaches all those of the endless packing.
 fn every_remainder(root_bends: [Int]) -> List<Int> {
@@ -24,4 +27,19 @@ test "the remainders that are listed are all that ever turn up" {
   remainders = Gasket(packing, full_fineness).remainders
   expect remainders == every_remainder(packing.bends)
   expect remainders.size is 6 | 8
+}
+
+test "the same goes for every packing that a fresh puzzle could have" {
+  set_time_limit(2m)
+  for root in fresh.all_roots() {
+    remainders = Gasket(Packing(root), full_fineness).remainders
+    expect remainders == every_remainder(Packing(root).bends)
+    expect remainders.size is 6 | 8
+  }
+}
+
+test "a fresh puzzle stays packed with its gaps filled" (chapter: Chapter, number: FreshNumber) {
+  set_time_limit(2m)
+  packing = Gasket(fresh.outline_for(chapter, number).packing, full_fineness).packing
+  layout.expect_to_relax(packing, sketch_pose(fresh.seed_for(chapter, number)))
 }

@@ -1,5 +1,7 @@
 import random
-import ./book { PuzzleNumber, puzzle_count, recipe_for }
+import ./book { Chapter, PuzzleNumber, puzzle_count, recipe_for }
+import ./fresh { FreshNumber, fresh_numbers, puzzle_for }
+import ./puzzle { Puzzle }
 import ./setter { make_puzzle }
 
 fn circle_named(name: u8) -> Int {
@@ -108,10 +110,8 @@ fn check_trial(advice: Str, line: Str, game: Game) {
   expect fitting == [game.puzzle.packing.bends[tried]]
 }
 
-test "every line of every hint is true, even after lucky guesses out of order" {
-  number = PuzzleNumber(each(1..=puzzle_count))
-  puzzle = make_puzzle(recipe_for(number))
-  var rng = random.new(number)
+fn check_hints_after_guesses(puzzle: Puzzle, seed: Int) {
+  var rng = random.new(seed)
   for lucky_guesses in 0..4 {
     var game = Game(puzzle)
     for _ in 0..lucky_guesses {
@@ -128,10 +128,21 @@ test "every line of every hint is true, even after lucky guesses out of order" {
   }
 }
 
+test "every line of every hint is true, even after lucky guesses out of order" {
+  number = PuzzleNumber(each(1..=puzzle_count))
+  check_hints_after_guesses(make_puzzle(recipe_for(number)), number)
+}
+
+test "every fresh puzzle's hints are true and lead to its end, even after lucky guesses" {
+  set_time_limit(3m)
+  chapter = Chapter.all[each(0..4)]
+  for number in fresh_numbers() {
+    check_hints_after_guesses(puzzle_for(chapter, number), number)
+  }
+}
+
 // Lucky guesses can fill the blanks in any order, so a player can reach each of these positions.
-test "every hint is true, whichever blanks have been filled" {
-  set_time_limit(2m)
-  start = Game(make_puzzle(recipe_for(PuzzleNumber(each(1..=puzzle_count)))))
+fn check_every_position(start: Game) {
   blanks = List.filled_by(start.puzzle.size(), it => it).filter(it => not start.is_known[it])
   for filled in 0..(1 << blanks.size) - 1 {
     var game = copy start
@@ -143,6 +154,16 @@ test "every hint is true, whichever blanks have been filled" {
       check_working(game.next_step(chosen) else panic("a blank is left"), game)
     }
   }
+}
+
+test "every hint is true, whichever blanks have been filled" {
+  set_time_limit(2m)
+  check_every_position(Game(make_puzzle(recipe_for(PuzzleNumber(each(1..=puzzle_count))))))
+}
+
+test "a fresh puzzle's hints are true in every position" (chapter: Chapter, number: FreshNumber) {
+  set_time_limit(3m)
+  check_every_position(Game(puzzle_for(chapter, number)))
 }
 
 test "a last-digit hint says what to try" {
