@@ -3,7 +3,6 @@ import site
 import widgets/dialog
 import widgets/tooltips
 import ./board { Board }
-import ./book
 import ./entry { Entry }
 import ./equations { EquationList, Rule }
 import ./finale { Finale }
@@ -60,7 +59,7 @@ view Page() {
 
 // A phone may have been scrolled down to the equations, where the drawing's change would be missed.
 task show_the_drawing {
-  restart on play.number, play.is_solved
+  restart on play.id, play.is_solved
 
   await next_draw()
   Window.scroll_into_view("top")
@@ -69,18 +68,15 @@ task show_the_drawing {
 action start_over() {
   skip if running
 
-  number = play.number
+  id = play.id
+  question = "Start {id.title().lower_ascii()} over?"
   detail = "This clears your answers to it, along with its slips, hints and star."
-  if await dialog.confirm("Start puzzle {number} over?", detail: detail, accept: "Clear it") {
-    play.start_over(number)
-  }
+  if await dialog.confirm(question, detail: detail, accept: "Clear it") { play.start_over(id) }
 }
 
 view Heading() {
-  live chapter = book.chapter_of(play.number)
-
   <header class="heading">
-    <h2>"Puzzle {play.number} " <span class="chapter">{@chapter.title}</span></h2>
+    <h2>"{play.id.title()} " <span class="chapter">{play.id.chapter().title}</span></h2>
     if not play.is_solved { <p class="remaining">"{play.game.blank_count()} to find"</p> }
   </header>
 }

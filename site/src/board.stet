@@ -16,7 +16,7 @@ const max_label_radius = 0.2
 const label_fineness = 110.0
 
 pub view Board() {
-  <Zoomable label="The packing" key={(play.number, play.is_solved)}>
+  <Zoomable label="The packing" key={(play.id, play.is_solved)}>
     <svg
       class="board"
       class.solved={play.is_solved}

@@ -1,6 +1,5 @@
 // Equations, written with the same colors that the drawing gives their circles.
 import icons { Icon }
-import ./book
 import ./notation { letter, signed }
 import ./packing { Equation }
 import ./play
@@ -23,7 +22,7 @@ pub view EquationList() {
       "Equations with " <i>{letter(play.selected)}</i>
       if not play.pinned_elsewhere.is_empty() { ", and those you pinned" }
     </h3>
-    <p class="advice muted">{book.chapter_of(play.number).advice}</p>
+    <p class="advice muted">{play.id.chapter().advice}</p>
     for equation in play.listed key equation.circle {
       <div class="line"><EquationButton equation={equation}/><Pin equation={equation}/></div>
     }

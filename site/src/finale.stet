@@ -8,12 +8,14 @@ import ./unveiling
 pub view Finale() {
   <section class="finale" aria-label="Solved">
     <Score/>
-    if play.progress.next_unsolved(play.number) is some(next) {
-      <button class="primary next" on.click={play.go_to(next)}>
-        "Next puzzle"<Icon name={icons.arrow_right}/>
-      </button>
-    } else {
-      <p class="score">"You've revealed every packing in the book."</p>
+    if play.id is :book(number) {
+      if play.progress.next_unsolved(number) is some(next) {
+        <button class="primary next" on.click={play.go_to(:book(next))}>
+          "Next puzzle"<Icon name={icons.arrow_right}/>
+        </button>
+      } else {
+        <p class="score">"You've revealed every packing in the book."</p>
+      }
     }
     <Proportions/>
     <Remainders/>
@@ -31,7 +33,7 @@ view Score() {
   live help = if play.attempt.was_helped { "some help" } else { "no hints" }
 
   <p class="score" tabindex="-1" autofocus>
-    if play.progress.standing(play.number) == :starred { <Icon name={icons.star}/> }
+    if play.progress.standing(play.id) == :starred { <Icon name={icons.star}/> }
     "Solved, with {@help} and {@slips}."
   </p>
 }

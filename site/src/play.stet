@@ -1,11 +1,10 @@
 // The puzzle that's open, and what the player is doing with it.
 import router
 import storage
-import ./book { PuzzleNumber }
+import ./catalog { PuzzleId }
 import ./notation { signed }
 import ./packing { Equation }
 import ./progress { Answer, Progress }
-import ./setter
 import ./verdict { judge }
 
 pub data Reply { text: Text, is_good: Bool }
@@ -15,12 +14,11 @@ live saved = storage.slot("progress", Progress())
 
 pub live progress = @saved.value
 
-pub var number = number_to_open()
+pub var id = id_to_open()
 
-live recipe = book.recipe_for(@number)
-live puzzle = setter.make_puzzle(@recipe)
-pub live sketch = setter.sketch_pose(@recipe.seed)
-pub live attempt = @progress.attempt(@number)
+live puzzle = @id.puzzle()
+pub live sketch = @id.sketch()
+pub live attempt = @progress.attempt(@id)
 pub live game = @attempt.replay(@puzzle)
 pub live is_solved = @game.is_solved()
 
@@ -51,17 +49,29 @@ pub live listed =
 // The equation whose circles are colored in the drawing.
 pub live traced = @listed.first_where(it => it == @pointed_at) else @listed.first()
 
-fn number_in_address() -> PuzzleNumber? { PuzzleNumber.of(try router.query("puzzle")?.to_int()) }
+fn id_in_address() -> PuzzleId? {
+  catalog.read_book(router.query("puzzle") else "")
+    else catalog.read_fresh(router.query("fresh") else "")
+}
 
-fn number_to_open() -> PuzzleNumber { number_in_address() else @progress.next_unsolved(0) else 1 }
+fn id_to_open() -> PuzzleId {
+  id_in_address() else :book(@progress.next_unsolved(0) else 1)
+}
+
+fn address_of(puzzle_id: PuzzleId) -> Href {
+  match puzzle_id {
+    :book(number) => "?puzzle={number}"
+    :fresh(chapter, number) => "?fresh={Int(chapter) + 1}-{number}"
+  }
+}
 
 // The address always names the open puzzle, so that links, reloads and Back all work.
 task follow_address {
   restart on router.url
 
-  wanted = number_to_open()
-  if wanted != @number { open(wanted) }
-  if number_in_address() is none { router.replace("?puzzle={wanted}") }
+  wanted = id_to_open()
+  if wanted != @id { open(wanted) }
+  if id_in_address() is none { router.replace(address_of(wanted)) }
 }
 
 // Another tab may start this puzzle over, or fill the selected circle. Whatever was typed or said
@@ -70,7 +80,7 @@ task follow_other_tabs {
   restart on @attempt
 
   if @attempt.was_cleared_since(@last_seen) {
-    open(@number)
+    open(@id)
   } else if not @can_answer {
     start_on(@selected)
   }
@@ -78,20 +88,20 @@ task follow_other_tabs {
   @last_seen = @attempt
 }
 
-pub fn go_to(wanted: PuzzleNumber) {
-  if wanted != @number { router.push("?puzzle={wanted}") }
+pub fn go_to(wanted: PuzzleId) {
+  if wanted != @id { router.push(address_of(wanted)) }
 }
 
-fn open(wanted: PuzzleNumber) {
-  @number = wanted
+fn open(wanted: PuzzleId) {
+  @id = wanted
   @last_seen = @attempt
   @pinned = []
   start_on(@game.next_blank(0) else 0)
 }
 
-pub fn start_over(puzzle_number: PuzzleNumber) {
-  @saved.change(it => it.forget(puzzle_number))
-  open(@number)
+pub fn start_over(puzzle_id: PuzzleId) {
+  @saved.change(it => it.forget(puzzle_id))
+  open(@id)
 }
 
 pub fn select(circle: Size) {
@@ -124,10 +134,10 @@ pub fn set_draft(text: Str) {
 pub fn submit() {
   // A reply means that this draft has been judged, so pressing again isn't a second slip.
   if not @can_answer or @reply is not none { return }
-  (puzzle_number, circle) = (@number, @selected)
+  (puzzle_id, circle) = (@id, @selected)
   outcome = judge(@game, circle, @draft)
   text = outcome.message(@game, circle)
-  @saved.change(it => it.record(puzzle_number, circle, outcome))
+  @saved.change(it => it.record(puzzle_id, circle, outcome))
   if outcome is :right(_) {
     @draft = ""
     select_next_blank()
@@ -140,8 +150,8 @@ pub fn ask_for_hint() {
   step = @game.next_step(@selected) else return
   select(step.target)
   @hint_depth = :equations
-  puzzle_number = @number
-  @saved.change(it => it.note_hint(puzzle_number))
+  puzzle_id = @id
+  @saved.change(it => it.note_hint(puzzle_id))
 }
 
 pub fn show_working() { @hint_depth = :working }

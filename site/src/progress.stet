@@ -1,9 +1,10 @@
 // What's saved in the browser.
 import json { Json }
-import ./book { PuzzleNumber, puzzle_count, recipe_for, save_key }
+import ./book { PuzzleNumber, puzzle_count }
+import ./catalog { PuzzleId }
+import ./fresh
 import ./game { Game }
 import ./puzzle { Puzzle }
-import ./setter { make_puzzle }
 import ./verdict { Verdict, judge, read_number }
 
 pub data Answer { circle: Int, bend: Int }
@@ -35,26 +36,26 @@ pub fn Attempt.was_cleared_since(self, earlier: Attempt) -> Bool {
 }
 
 // Each blank's answer.
-fn solution_of(puzzle: Puzzle) -> List<Answer> {
+fn solution_of(bends: [Int], is_given: [Bool]) -> List<Answer> {
   claim every answer in result {
-    puzzle.packing.bends.get(answer.circle) == answer.bend and not puzzle.is_given[answer.circle]
+    bends.get(answer.circle) == answer.bend and not is_given[answer.circle]
   }
 
-  claim every circle, bend in puzzle.packing.bends {
-    puzzle.is_given[circle] or result.has(Answer { circle, bend })
-  }
+  claim every circle, bend in bends { is_given[circle] or result.has(Answer { circle, bend }) }
 
   var solution = List<Answer>()
-  for circle, bend in puzzle.packing.bends {
-    if not puzzle.is_given[circle] { solution.push(Answer { circle, bend }) }
+  for circle, bend in bends {
+    if not is_given[circle] { solution.push(Answer { circle, bend }) }
   }
 
   solution
 }
 
 // These are worked out at build time, so that the page needn't set 32 puzzles to check a save.
-const solutions: List<List<Answer>> =
-  List.filled_by(puzzle_count, i => solution_of(make_puzzle(recipe_for(PuzzleNumber(i + 1)))))
+const solutions: List<List<Answer>> = List.filled_by(puzzle_count, i => {
+  puzzle = PuzzleId.book(PuzzleNumber(i + 1)).puzzle()
+  solution_of(puzzle.packing.bends, puzzle.is_given)
+})
 
 pub table Standing | is_solved: Bool {
   untouched        | false
@@ -74,7 +75,7 @@ fn Attempt.standing(self, solution: [Answer]) -> Standing {
 // Whatever has been saved, the shelf shows a true picture just when the board has no blank left,
 // and a star just when there was also no slip and no hint.
 pub proof fn standing_agrees_with_the_board(attempt: Attempt, puzzle: Puzzle) {
-  spec standing = attempt.standing(solution_of(puzzle))
+  spec standing = attempt.standing(solution_of(puzzle.packing.bends, puzzle.is_given))
   spec has_blank = attempt.replay(puzzle).is_known.has(false)
   claim standing.is_solved == not has_blank
   claim (standing == :starred) == (not has_blank and attempt.slips == 0 and not attempt.was_helped)
@@ -88,8 +89,8 @@ pub type Progress { attempts: Map<Int, Attempt> = Map() }
 pub Progress is Json
 
 spec fn loses_nothing(before: Progress, after: Progress) -> Bool {
-  every number: PuzzleNumber {
-    (was, now) = (before.attempt(number), after.attempt(number))
+  every id: PuzzleId {
+    (was, now) = (before.attempt(id), after.attempt(id))
     now.slips >= was.slips
       and (now.was_helped or not was.was_helped)
       and every answer in was.answers { now.answers.has(answer) }
@@ -98,40 +99,47 @@ spec fn loses_nothing(before: Progress, after: Progress) -> Bool {
 
 pub fn Progress.new() -> Progress { Progress {} }
 
-pub fn Progress.attempt(self, number: PuzzleNumber) -> Attempt {
-  @attempts.get(save_key(number)) else Attempt {}
+pub fn Progress.attempt(self, id: PuzzleId) -> Attempt {
+  @attempts.get(id.save_key()) else Attempt {}
 }
 
-pub fn Progress.standing(self, number: PuzzleNumber) -> Standing {
-  @attempt(number).standing(solutions[number - 1])
-}
-
-spec fn only_differs_in(number: PuzzleNumber, before: Progress, after: Progress) -> Bool {
-  every other: PuzzleNumber {
-    other == number or after.attempt(other) == before.attempt(other)
+pub fn Progress.standing(self, id: PuzzleId) -> Standing {
+  attempt = @attempt(id)
+  match id {
+    :book(number) => attempt.standing(solutions[number - 1])
+    // Every puzzle has a blank, so there's no need to grow the thousands that have no answers.
+    :fresh(_, _) if attempt.answers.is_empty() => :untouched
+    :fresh(chapter, number) => {
+      outline = fresh.outline_for(chapter, number)
+      attempt.standing(solution_of(outline.packing.bends, outline.is_given))
+    }
   }
 }
 
+spec fn only_differs_in(id: PuzzleId, before: Progress, after: Progress) -> Bool {
+  every other: PuzzleId { other == id or after.attempt(other) == before.attempt(other) }
+}
+
 // Saves what came of an answer for `circle`.
-pub fn Progress.record(edit self, number: PuzzleNumber, circle: Int, verdict: Verdict) {
-  spec before = old @attempt(number)
-  claim only_differs_in(number, old self, self)
-  claim @attempt(number).was_helped == before.was_helped
-  claim @attempt(number).slips
+pub fn Progress.record(edit self, id: PuzzleId, circle: Int, verdict: Verdict) {
+  spec before = old @attempt(id)
+  claim only_differs_in(id, old self, self)
+  claim @attempt(id).was_helped == before.was_helped
+  claim @attempt(id).slips
     == if verdict is :wrong(_) { min(before.slips + 1, 65535) } else { before.slips }
   claim every answer: Answer {
-    @attempt(number).answers.has(answer)
+    @attempt(id).answers.has(answer)
       == (before.answers.has(answer)
         or (answer.circle == circle and verdict == :right(answer.bend)))
   }
 
   match verdict {
     :right(bend) => {
-      edit answers = @attempts.get_or_insert(save_key(number), Attempt {}).answers
+      edit answers = @attempts.get_or_insert(id.save_key(), Attempt {}).answers
       if not answers.has(Answer { circle, bend }) { answers.push(Answer { circle, bend }) }
     }
     :wrong(_) => {
-      edit attempt = @attempts.get_or_insert(save_key(number), Attempt {})
+      edit attempt = @attempts.get_or_insert(id.save_key(), Attempt {})
       attempt.slips = attempt.slips.saturating_add(1)
     }
     :not_a_number | :wrong_sign | :breaks_clue => {}
@@ -141,16 +149,16 @@ pub fn Progress.record(edit self, number: PuzzleNumber, circle: Int, verdict: Ve
 // Follows an answer the whole way: it's judged, saved, and replayed onto the board.
 pub proof fn only_its_bend_fills_a_circle(
   progress: Progress,
-  number: PuzzleNumber,
+  id: PuzzleId,
   puzzle: Puzzle,
   circle: Size,
   typed: Str,
 ) {
   require circle < puzzle.size()
 
-  spec before = progress.attempt(number).replay(puzzle)
-  spec saved = recorded(progress, number, circle, judge(before, circle, typed))
-  spec after = saved.attempt(number).replay(puzzle)
+  spec before = progress.attempt(id).replay(puzzle)
+  spec saved = recorded(progress, id, circle, judge(before, circle, typed))
+  spec after = saved.attempt(id).replay(puzzle)
   claim every other, bend in puzzle.packing.bends {
     after.is_known[other]
       == (before.is_known[other] or (other == circle and read_number(typed) == bend))
@@ -158,39 +166,39 @@ pub proof fn only_its_bend_fills_a_circle(
 }
 
 // Only the proof above uses this, since a claim can't call a method that edits.
-fn recorded(progress: Progress, number: PuzzleNumber, circle: Size, verdict: Verdict) -> Progress {
+fn recorded(progress: Progress, id: PuzzleId, circle: Size, verdict: Verdict) -> Progress {
   var after = progress
-  after.record(number, circle, verdict)
+  after.record(id, circle, verdict)
   after
 }
 
-pub fn Progress.note_hint(edit self, number: PuzzleNumber) {
-  claim only_differs_in(number, old self, self)
-  claim @attempt(number) == Attempt { ..old @attempt(number), was_helped: true }
+pub fn Progress.note_hint(edit self, id: PuzzleId) {
+  claim only_differs_in(id, old self, self)
+  claim @attempt(id) == Attempt { ..old @attempt(id), was_helped: true }
 
-  @attempts.get_or_insert(save_key(number), Attempt {}).was_helped = true
+  @attempts.get_or_insert(id.save_key(), Attempt {}).was_helped = true
 }
 
-pub fn Progress.forget(edit self, number: PuzzleNumber) {
-  claim only_differs_in(number, old self, self)
-  claim @attempt(number) == Attempt { answers: [], slips: 0, was_helped: false }
+pub fn Progress.forget(edit self, id: PuzzleId) {
+  claim only_differs_in(id, old self, self)
+  claim @attempt(id) == Attempt { answers: [], slips: 0, was_helped: false }
 
-  _ = @attempts.swap_remove(save_key(number))
+  _ = @attempts.swap_remove(id.save_key())
 }
 
 pub fn Progress.next_unsolved(self, after: Int) -> PuzzleNumber? {
   require 0 <= after <= puzzle_count
   claim match result {
-    some(number) => not @standing(number).is_solved
-    none => every number: PuzzleNumber { @standing(number).is_solved }
+    some(number) => not @standing(:book(number)).is_solved
+    none => every number: PuzzleNumber { @standing(:book(number)).is_solved }
   }
 
   for number in after + 1..=puzzle_count {
-    if not @standing(number).is_solved { return number }
+    if not @standing(:book(number)).is_solved { return number }
   }
 
   for number in 1..=after {
-    if not @standing(number).is_solved { return number }
+    if not @standing(:book(number)).is_solved { return number }
   }
 
   none

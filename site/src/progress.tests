@@ -1,38 +1,55 @@
-fn solve(edit progress: Progress, number: PuzzleNumber) {
-  for circle, bend in make_puzzle(recipe_for(number)).packing.bends {
-    progress.record(number, circle, :right(bend))
-  }
+import ./book { Chapter }
+import ./fresh { fresh_numbers }
+
+fn solve(edit progress: Progress, id: PuzzleId) {
+  for circle, bend in id.puzzle().packing.bends { progress.record(id, circle, :right(bend)) }
 }
 
 test "the next puzzle is the next that's unsolved, wrapping round, until there are none" {
   var progress = Progress {}
   for number in 1..=32 {
-    if number != 5 and number != 32 { solve(edit progress, number) }
+    if number != 5 and number != 32 { solve(edit progress, :book(number)) }
   }
 
   expect progress.next_unsolved(0) == 5 and progress.next_unsolved(5) == 32
   expect progress.next_unsolved(32) == 5
-  solve(edit progress, 5)
-  solve(edit progress, 32)
+  solve(edit progress, :book(5))
+  solve(edit progress, :book(32))
   expect progress.next_unsolved(7) is none
 }
 
 test "the star doesn't come back after more slips than can be counted" {
   var progress = Progress {}
-  for _ in 0..65536 { progress.record(1, 4, :wrong(20)) }
-  solve(edit progress, 1)
-  solve(edit progress, 2)
-  expect progress.standing(1) == :solved and progress.standing(2) == :starred
+  for _ in 0..65536 { progress.record(:book(1), 4, :wrong(20)) }
+  solve(edit progress, :book(1))
+  solve(edit progress, :book(2))
+  expect progress.standing(:book(1)) == :solved and progress.standing(:book(2)) == :starred
+}
+
+fn expect_standing_to_follow(id: PuzzleId, solution: [Answer]) {
+  var progress = Progress {}
+  for i, answer in solution {
+    expect progress.standing(id) == if i == 0 { :untouched } else { :started }
+    progress.record(id, answer.circle, :right(answer.bend))
+  }
+
+  expect progress.standing(id) == :starred
 }
 
 test "each puzzle's standing is worked out from its own solution" {
   number = PuzzleNumber(each(1..=puzzle_count))
-  puzzle = make_puzzle(recipe_for(number))
-  var progress = Progress {}
-  for i, answer in solution_of(puzzle) {
-    expect progress.standing(number) == if i == 0 { :untouched } else { :started }
-    progress.record(number, answer.circle, :right(answer.bend))
-  }
+  puzzle = PuzzleId.book(number).puzzle()
+  solution = solution_of(puzzle.packing.bends, puzzle.is_given)
+  expect_standing_to_follow(:book(number), solution)
+  expect solutions[number - 1] == solution
+}
 
-  expect progress.standing(number) == :starred and solutions[number - 1] == solution_of(puzzle)
+test "so is each fresh puzzle's" {
+  set_time_limit(2m)
+  chapter = Chapter.all[each(0..4)]
+  for number in fresh_numbers() {
+    puzzle = PuzzleId.fresh(chapter, number).puzzle()
+    solution = solution_of(puzzle.packing.bends, puzzle.is_given)
+    expect_standing_to_follow(:fresh(chapter, number), solution)
+  }
 }

@@ -1,20 +1,20 @@
 // The list of puzzles, where each one that's solved shows its true picture.
 import icons { Icon }
 import widgets/dialog
-import ./book { Chapter, PuzzleNumber, puzzle_count }
+import ./book { Chapter, puzzle_count }
+import ./catalog { PuzzleId }
 import ./gasket { Gasket }
 import ./layout
 import ./packing { Packing }
 import ./picture { Picture }
 import ./play
 import ./progress { Standing }
-import ./setter { sketch_pose }
 
 const thumbnail_fineness = 40
 
 pub view Shelf(on.close) {
   live solved = Chapter.all.sum(
-    chapter => chapter.puzzles().count(number => play.progress.standing(number).is_solved)
+    chapter => chapter.puzzles().count(number => play.progress.standing(:book(number)).is_solved)
   )
 
   <dialog.Dialog class="shelf" aria-label="All the puzzles" on.close={on.close()}>
@@ -29,31 +29,31 @@ pub view Shelf(on.close) {
         <h3>{chapter.title}</h3>
         <p class="muted">{chapter.advice}</p>
         <div class="tiles">
-          for number in chapter.puzzles() { <Tile number={number} on.open={on.close()}/> }
+          for number in chapter.puzzles() { <Tile id={:book(number)} on.open={on.close()}/> }
         </div>
       </section>
     }
   </dialog.Dialog>
 }
 
-view Tile(number: PuzzleNumber, on.open) {
-  live standing = play.progress.standing(number)
+view Tile(id: PuzzleId, on.open) {
+  live standing = play.progress.standing(id)
 
   <button
     class="plain tile"
-    aria-label="Puzzle {number}{spoken(@standing)}"
-    aria-current={number == play.number}
+    aria-label="{id.title()}{spoken(@standing)}"
+    aria-current={id == play.id}
     on.click={
-      play.go_to(number)
+      play.go_to(id)
       on.open()
     }
   >
     if @standing.is_solved {
-      <Thumbnail number={number}/>
-      <span class="tag">"{number}"</span>
+      <Thumbnail id={id}/>
+      <span class="tag">"{id.number()}"</span>
       if @standing == :starred { <span class="star"><Icon name={icons.star}/></span> }
     } else {
-      <span class="cover" class.started={@standing == :started}>"{number}"</span>
+      <span class="cover" class.started={@standing == :started}>"{id.number()}"</span>
     }
   </button>
 }
@@ -65,10 +65,9 @@ table spoken(standing: Standing) -> Str {
   :starred   => ", solved with a star"
 }
 
-view Thumbnail(number: PuzzleNumber) {
-  live recipe = book.recipe_for(number)
-  live gasket = Gasket(Packing(@recipe.root), thumbnail_fineness)
-  live pose = layout.true_pose(@gasket.packing.bends, sketch_pose(@recipe.seed).rotation)
+view Thumbnail(id: PuzzleId) {
+  live gasket = Gasket(Packing(id.root()), thumbnail_fineness)
+  live pose = layout.true_pose(@gasket.packing.bends, id.sketch().rotation)
 
   <svg class="thumbnail" viewBox="-500 -500 1000 1000" aria-hidden="true">
     <circle class="backdrop" r="500"/>

@@ -29,7 +29,7 @@ fn ease(time: F64) -> F64 {
 }
 
 task unveil {
-  restart on play.number, play.is_solved
+  restart on play.id, play.is_solved
 
   @elapsed_ms = 0.0
   @chosen_percent = none

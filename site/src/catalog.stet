@@ -1,0 +1,66 @@
+// Names any puzzle, whether it's in the book or fresh.
+import ./book { Chapter, PuzzleNumber }
+import ./fresh { FreshNumber }
+import ./layout { Pose }
+import ./packing { Root }
+import ./puzzle { Puzzle }
+import ./setter { make_puzzle, sketch_pose }
+
+pub type PuzzleId = book(PuzzleNumber) | fresh(Chapter, FreshNumber)
+
+pub fn PuzzleId.number(self) -> Int {
+  match self {
+    :book(number) => number
+    :fresh(_, number) => number
+  }
+}
+
+pub fn PuzzleId.chapter(self) -> Chapter {
+  match self {
+    :book(number) => book.chapter_of(number)
+    :fresh(chapter, _) => chapter
+  }
+}
+
+pub fn PuzzleId.title(self) -> Text {
+  if self is :book(_) { "Puzzle {@number()}" } else { "Fresh puzzle {@number()}" }
+}
+
+// The book's keys are all below 1000, and the third chapter's fresh puzzle 417 has 3417.
+pub fn PuzzleId.save_key(self) -> Int {
+  match self {
+    :book(number) => book.save_key(number)
+    :fresh(chapter, number) => 1000 * (Int(chapter) + 1) + number
+  }
+}
+
+pub fn PuzzleId.puzzle(self) -> Puzzle {
+  match self {
+    :book(number) => make_puzzle(book.recipe_for(number))
+    :fresh(chapter, number) => fresh.puzzle_for(chapter, number)
+  }
+}
+
+pub fn PuzzleId.root(self) -> Root {
+  match self {
+    :book(number) => book.recipe_for(number).root
+    :fresh(chapter, number) => fresh.root_for(fresh.seed_for(chapter, number))
+  }
+}
+
+pub fn PuzzleId.sketch(self) -> Pose {
+  sketch_pose(match self {
+    :book(number) => book.recipe_for(number).seed
+    :fresh(chapter, number) => fresh.seed_for(chapter, number)
+  })
+}
+
+// Reads the "17" of `?puzzle=17`.
+pub fn read_book(text: Str) -> PuzzleId? { :book(try PuzzleNumber.of(try text.to_int())) }
+
+// Reads the "3-417" of `?fresh=3-417`.
+pub fn read_fresh(text: Str) -> PuzzleId? {
+  (place, some(number)) = text.cut('-') else return none
+  chapter = try Chapter.all.get(try place.parse_digits(10) - 1)
+  :fresh(chapter, try FreshNumber.of(try number.parse_digits(10)))
+}

@@ -1,0 +1,93 @@
+// Playing a fresh puzzle in the page.
+import test_tabs { BrowserTab, css, open_tab, wait }
+import ./player { answer, heading, labels, open_with_save, saved_as }
+
+with test_tabs
+
+fn radii(tab: BrowserTab, selectors: [Text]) -> List<Text> {
+  selectors.filter_map(it => tab.attribute(css(it), "r")?.to_float()).map(it => it.to_fixed(3))
+}
+
+fn sketched_radii(tab: BrowserTab) -> List<Text> {
+  radii(tab, tab.texts(css(".board .letter"))[1..].map(name => "#circle-{name} .disc"))
+}
+
+fn solved_radii(tab: BrowserTab, count: Size) -> List<Text> {
+  radii(tab, List.filled_by(count, i => ".board .bead:nth-of-type({i + 1}) circle"))
+}
+
+test "a fresh puzzle is the same in two browsers, and its hints lead to its true sizes" {
+  (tab, other) = (open_tab("/?fresh=2-5"), open_tab("/?fresh=2-5", browser: "phone"))
+  for it in [tab, other] {
+    expect heading(it) == "Fresh puzzle 5 Last digits"
+    expect labels(it) == "−?5 40 49 ?4 ?9 124 ?6 ??9 ??6 ?6 ??6 ??1"
+  }
+
+  true_radii = [40, 49, 24, 49, 124, 76, 249, 276, 76, 196, 241].map(
+    bend => (480.0 * 15.0 / F64(bend)).to_fixed(3)
+  )
+  expect sketched_radii(tab) == sketched_radii(other) and sketched_radii(tab) != true_radii
+  expect tab.is_visible("With two blanks, only one answer may fit both clues.")
+
+  tab.set_frame_rate(1)
+  for _ in 0..9 {
+    for button in ["Hint", "Show the working", "Show the answer", "Check"] { tab.click(button) }
+  }
+
+  expect tab.is_visible("Solved, with some help and no slips.")
+  wait(6s)
+  expect solved_radii(tab, 11) == true_radii
+  tab.reload()
+  expect heading(tab) == "Fresh puzzle 5 Last digits" and tab.count(css(".board.solved")) == 1
+}
+
+test "starting a fresh puzzle over clears it in every tab, and leaves other puzzles alone" {
+  tab = open_tab("/?fresh=2-1")
+  answer(tab, "A", "81")
+  tab.visit("/?puzzle=1")
+  answer(tab, "D", "10")
+  tab.visit("/?fresh=1-1")
+  answer(tab, "B", "78")
+  expect labels(tab) == "−33 58 78 91 ??4 ??4 115 ??7 ??6"
+
+  second = open_tab("/?fresh=1-1")
+  for button in ["Hint", "Show the working", "Show the answer"] { second.click(button) }
+
+  expect second.value(css("#bend")) == "214"
+  tab.click("Start over")
+  expect tab.is_visible("Start fresh puzzle 1 over?")
+  tab.click("Clear it")
+  tab.reload()
+  for it in [tab, second] {
+    expect labels(it) == "−33 58 ?8 91 ??4 ??4 115 ??7 ??6"
+    expect it.value(css("#bend")) == "" and it.count(css(".hint")) == 0
+  }
+
+  tab.visit("/?fresh=2-1")
+  expect labels(tab) == "−36 81 ??4 65 ??6 185 ??3 ??1 ??4 ??2"
+  tab.visit("/?puzzle=1")
+  expect labels(tab) == "−2 7 6 3 10 ? ?9"
+}
+
+test "a real book puzzle wins the address, and one that names no real puzzle opens the book" {
+  tab = open_tab("/")
+  for name in ["0-1", "5-1", "1-0", "1-1000", "3", "x", ""] {
+    tab.visit("/?fresh={name}")
+    expect heading(tab) == "Puzzle 1 One equation" and tab.address() == "/?puzzle=1"
+  }
+
+  tab.visit("/?puzzle=17&fresh=1-1")
+  expect heading(tab) == "Puzzle 17 Two equations"
+  tab.visit("/?puzzle=33&fresh=1-1")
+  expect heading(tab) == "Fresh puzzle 1 One equation"
+}
+
+test "a save with one wrong number leaves that circle blank, and the puzzle unsolved" {
+  blanks = player.blanks_of(:fresh(:two_equations, 417))
+  expect blanks[0] == (1, 68)
+  tab = open_with_save("/?fresh=3-417", [saved_as(3417, [(1, 78)] + blanks[1..])])
+  expect labels(tab) == "−16 ?8 69 21 80 221 77 480 96 237 101 245"
+  expect tab.is_visible("Not to scale") and tab.is_visible("1 to find")
+  tab.click("Puzzles")
+  expect tab.count(css(".thumbnail")) == 0
+}
