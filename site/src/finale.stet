@@ -1,26 +1,42 @@
 // What's beside the drawing once a puzzle is solved.
 import icons { Icon }
+import ./catalog { PuzzleId }
 import ./gasket { modulus }
 import ./notation { signed }
 import ./play
+import ./shelf { FreshButton }
 import ./unveiling
 
 pub view Finale() {
   <section class="finale" aria-label="Solved">
     <Score/>
-    if play.id is :book(number) {
-      if play.progress.next_unsolved(number) is some(next) {
-        <button class="primary next" on.click={play.go_to(:book(next))}>
-          "Next puzzle"<Icon name={icons.arrow_right}/>
-        </button>
-      } else {
-        <p class="score">"You've revealed every packing in the book."</p>
-      }
-    }
+    <Onward/>
     <Proportions/>
     <Remainders/>
     <Descartes/>
   </section>
+}
+
+view Onward() {
+  match play.id {
+    :book(number) => if play.progress.next_unsolved(number) is some(next) {
+      <Next id={:book(next)}/>
+    } else {
+      <p class="score">"You've revealed every packing in the book."</p>
+      <FreshButton class="primary next" chapter={play.id.chapter()}/>
+    }
+    :fresh(chapter, number) => if play.progress.next_unsolved_fresh(chapter, number) is some(next) {
+      <Next id={:fresh(chapter, next)}/>
+    } else {
+      <p class="score">"You've solved every fresh puzzle in this chapter."</p>
+    }
+  }
+}
+
+view Next(id: PuzzleId) {
+  <button class="primary next" on.click={play.go_to(id)}>
+    "Next puzzle"<Icon name={icons.arrow_right}/>
+  </button>
 }
 
 view Score() {

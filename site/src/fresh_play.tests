@@ -1,6 +1,7 @@
 // Playing a fresh puzzle in the page.
 import test_tabs { BrowserTab, css, open_tab, wait }
-import ./player { answer, heading, labels, open_with_save, saved_as }
+import ./catalog { book_ids, fresh_ids }
+import ./player { answer, heading, labels, open_with_save, saved_as, solved }
 
 with test_tabs
 
@@ -37,6 +38,12 @@ test "a fresh puzzle is the same in two browsers, and its hints lead to its true
   expect tab.is_visible("Solved, with some help and no slips.")
   wait(6s)
   expect solved_radii(tab, 11) == true_radii
+  tab.click("Next puzzle")
+  expect tab.address() == "/?fresh=2-6" and heading(tab) == "Fresh puzzle 6 Last digits"
+  expect tab.is_visible("Not to scale")
+  tab.back()
+  wait(6s)
+  expect heading(tab) == "Fresh puzzle 5 Last digits" and solved_radii(tab, 11) == true_radii
   tab.reload()
   expect heading(tab) == "Fresh puzzle 5 Last digits" and tab.count(css(".board.solved")) == 1
 }
@@ -90,4 +97,33 @@ test "a save with one wrong number leaves that circle blank, and the puzzle unso
   expect tab.is_visible("Not to scale") and tab.is_visible("1 to find")
   tab.click("Puzzles")
   expect tab.count(css(".thumbnail")) == 0
+}
+
+test "a finished book offers the lowest unsolved fresh puzzle of the chapter on show" {
+  (done, expected) = each((0, "/?fresh=3-1"), (2, "/?fresh=3-3"))
+  tab = open_with_save("/?puzzle=20", solved(book_ids() + fresh_ids(:two_equations)[..done]))
+  expect tab.is_visible("You've revealed every packing in the book.")
+  expect not tab.is_visible("Next puzzle")
+  tab.click("Fresh puzzle")
+  expect tab.address() == expected
+}
+
+test "an unfinished book leads on to its own puzzles" {
+  tab = open_with_save("/?puzzle=20", solved(book_ids()[1..]))
+  expect not tab.is_visible("Fresh puzzle")
+  tab.click("Next puzzle")
+  expect tab.address() == "/?puzzle=1"
+}
+
+test "when a chapter has no fresh puzzle left, the page says so, and its buttons are disabled" {
+  set_time_limit(2m)
+  tab = open_with_save("/?fresh=2-40", solved(book_ids() + fresh_ids(:last_digits)))
+  expect tab.is_visible("You've solved every fresh puzzle in this chapter.")
+  expect not tab.is_visible("Next puzzle")
+  tab.visit("/?puzzle=9")
+  expect tab.is_disabled("Fresh puzzle")
+  tab.click("Puzzles")
+  for place in 1..=4 {
+    expect tab.is_disabled(css(".shelf section:nth-of-type({place}) .fresh button")) == (place == 2)
+  }
 }

@@ -7,6 +7,8 @@ p { margin: 0 0 0.6rem }
 
 .tiles { display: grid; grid-template-columns: repeat(8, 1fr); gap: 0.8rem }
 
+.fresh { margin-top: 1rem }
+
 .tile {
   position: relative;
   display: block;

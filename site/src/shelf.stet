@@ -26,14 +26,28 @@ pub view Shelf(on.close) {
     </header>
     for chapter in Chapter.all {
       <section>
-        <h3>{chapter.title}</h3>
+        <h3 id="chapter-{chapter.name}">{chapter.title}</h3>
         <p class="muted">{chapter.advice}</p>
         <div class="tiles">
           for number in chapter.puzzles() { <Tile id={:book(number)} on.open={on.close()}/> }
         </div>
+        <div class="row fresh">
+          <FreshButton chapter={chapter} aria-describedby="chapter-{chapter.name}" on.open={on.close()}/>
+        </div>
       </section>
     }
   </dialog.Dialog>
+}
+
+pub view FreshButton(chapter: Chapter, on.open, ...button) {
+  live lowest = play.progress.next_unsolved_fresh(chapter, 0)
+
+  fn open() {
+    play.go_to(:fresh(chapter, @lowest else return))
+    on.open()
+  }
+
+  <button disabled={@lowest is none} on.click={open()} ...>"Fresh puzzle"</button>
 }
 
 view Tile(id: PuzzleId, on.open) {
