@@ -96,7 +96,8 @@ test "a save with one wrong number leaves that circle blank, and the puzzle unso
   expect labels(tab) == "−16 ?8 69 21 80 221 77 480 96 237 101 245"
   expect tab.is_visible("Not to scale") and tab.is_visible("1 to find")
   tab.click("Puzzles")
-  expect tab.count(css(".thumbnail")) == 0
+  expect tab.is_visible("Fresh puzzle 417, started")
+  expect tab.count(css(".thumbnail")) == 0 and tab.count(css(".tally")) == 0
 }
 
 test "a finished book offers the lowest unsolved fresh puzzle of the chapter on show" {
@@ -124,6 +125,7 @@ test "when a chapter has no fresh puzzle left, the page says so, and its buttons
   expect tab.is_disabled("Fresh puzzle")
   tab.click("Puzzles")
   for place in 1..=4 {
-    expect tab.is_disabled(css(".shelf section:nth-of-type({place}) .fresh button")) == (place == 2)
+    expect tab.is_disabled(css(".shelf section:nth-of-type({place}) .fresh .row button"))
+      == (place == 2)
   }
 }

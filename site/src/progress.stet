@@ -230,3 +230,35 @@ pub fn Progress.next_unsolved_fresh(self, chapter: Chapter, after: Int) -> Fresh
 
   none
 }
+
+const max_fresh_tiles = 8
+
+// What the shelf shows of a chapter's fresh puzzles.
+pub data Tally { solved: Int = 0, starred: Int = 0, tiles: List<FreshNumber> = [] }
+
+pub fn Progress.tally(self, chapter: Chapter) -> Tally {
+  spec numbers = range_list(1, 1000)
+  claim result.solved == numbers.count(it => @standing(:fresh(chapter, FreshNumber(it))).is_solved)
+  claim result.starred == numbers.count(it => @standing(:fresh(chapter, FreshNumber(it))) == :starred)
+
+  // The tiles are the eight highest that are started or solved, in rising order.
+  claim result.tiles.size <= 8
+  claim every i in 1..result.tiles.size { result.tiles[i - 1] < result.tiles[i] }
+  claim every number in result.tiles { @standing(:fresh(chapter, number)) != :untouched }
+  claim every number: FreshNumber {
+    @standing(:fresh(chapter, number)) == :untouched
+      or result.tiles.has(number)
+      or (result.tiles.size == 8 and number < result.tiles[0])
+  }
+
+  var tally = Tally {}
+  for number in 1..=fresh_count {
+    standing = @standing(:fresh(chapter, number))
+    if standing.is_solved { tally.solved += 1 }
+    if standing == :starred { tally.starred += 1 }
+    if standing != :untouched { tally.tiles.push(number) }
+    if tally.tiles.size > max_fresh_tiles { _ = tally.tiles.remove(0) }
+  }
+
+  tally
+}

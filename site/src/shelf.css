@@ -7,7 +7,7 @@ p { margin: 0 0 0.6rem }
 
 .tiles { display: grid; grid-template-columns: repeat(8, 1fr); gap: 0.8rem }
 
-.fresh { margin-top: 1rem }
+.fresh { display: grid; gap: 1rem; margin-top: 1rem }
 
 .tile {
   position: relative;

@@ -31,12 +31,30 @@ pub view Shelf(on.close) {
         <div class="tiles">
           for number in chapter.puzzles() { <Tile id={:book(number)} on.open={on.close()}/> }
         </div>
-        <div class="row fresh">
-          <FreshButton chapter={chapter} aria-describedby="chapter-{chapter.name}" on.open={on.close()}/>
-        </div>
+        <FreshPuzzles chapter={chapter} on.open={on.close()}/>
       </section>
     }
   </dialog.Dialog>
+}
+
+view FreshPuzzles(chapter: Chapter, on.open) {
+  live tally = play.progress.tally(chapter)
+
+  <div class="fresh">
+    <div class="row">
+      <FreshButton chapter={chapter} aria-describedby="chapter-{chapter.name}" on.open={on.open()}/>
+      if @tally.solved > 0 {
+        <span class="tally muted">
+          "{@tally.solved} fresh solved, {@tally.starred} with a star"
+        </span>
+      }
+    </div>
+    if not @tally.tiles.is_empty() {
+      <div class="tiles">
+        for number in @tally.tiles { <Tile id={:fresh(chapter, number)} on.open={on.open()}/> }
+      </div>
+    }
+  </div>
 }
 
 pub view FreshButton(chapter: Chapter, on.open, ...button) {
