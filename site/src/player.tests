@@ -56,7 +56,9 @@ pub fn saved_as(key: Int, blanks: [(Int, Int)]) -> Text {
   "[{key}," + `{"answers":[` + answers.join(",") + `],"slips":0,"was_helped":false}]`
 }
 
-pub fn solved(ids: [PuzzleId]) -> List<Text> { ids.map(id => saved_as(id.save_key(), blanks_of(id))) }
+pub fn solved(ids: [PuzzleId]) -> List<Text> {
+  ids.map(id => saved_as(id.save_key(), blanks_of(id)))
+}
 
 pub fn open_with_save(address: Str, attempts: [Text]) -> BrowserTab {
   tab = open_blank_tab()

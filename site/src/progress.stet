@@ -37,6 +37,7 @@ pub fn Attempt.was_cleared_since(self, earlier: Attempt) -> Bool {
 
 // Each blank's answer.
 fn solution_of(bends: [Int], is_given: [Bool]) -> List<Answer> {
+  require is_given.size == bends.size
   claim every answer in result {
     bends.get(answer.circle) == answer.bend and not is_given[answer.circle]
   }
@@ -114,6 +115,25 @@ pub fn Progress.standing(self, id: PuzzleId) -> Standing {
       attempt.standing(solution_of(outline.packing.bends, outline.is_given))
     }
   }
+}
+
+// The shelf never makes a fresh puzzle in full, but it says what that puzzle's board would.
+pub proof fn fresh_standing_agrees_with_the_board(
+  progress: Progress,
+  chapter: Chapter,
+  number: FreshNumber,
+) {
+  spec id = PuzzleId.fresh(chapter, number)
+  spec attempt = progress.attempt(id)
+
+  require id.puzzle().is_given.has(false)
+
+  spec has_blank = attempt.replay(id.puzzle()).is_known.has(false)
+  claim progress.standing(id).is_solved == not has_blank
+  claim (progress.standing(id) == :starred)
+    == (not has_blank and attempt.slips == 0 and not attempt.was_helped)
+
+  standing_agrees_with_the_board(attempt, id.puzzle())
 }
 
 spec fn only_differs_in(id: PuzzleId, before: Progress, after: Progress) -> Bool {
@@ -231,34 +251,51 @@ pub fn Progress.next_unsolved_fresh(self, chapter: Chapter, after: Int) -> Fresh
   none
 }
 
+pub fn Progress.fresh_standings(self, chapter: Chapter) -> List<Standing> {
+  claim result.size == fresh_count
+  claim every number: FreshNumber { result[number - 1] == @standing(:fresh(chapter, number)) }
+
+  List.filled_by(fresh_count, i => @standing(:fresh(chapter, FreshNumber(i + 1))))
+}
+
 const max_fresh_tiles = 8
 
 // What the shelf shows of a chapter's fresh puzzles.
-pub data Tally { solved: Int = 0, starred: Int = 0, tiles: List<FreshNumber> = [] }
+pub data Tally { solved: Int, starred: Int, tiles: List<FreshNumber> }
 
-pub fn Progress.tally(self, chapter: Chapter) -> Tally {
-  spec numbers = range_list(1, 1000)
-  claim result.solved == numbers.count(it => @standing(:fresh(chapter, FreshNumber(it))).is_solved)
-  claim result.starred == numbers.count(it => @standing(:fresh(chapter, FreshNumber(it))) == :starred)
+pub fn Tally.new(standings: [Standing]) -> Tally {
+  require standings.size == fresh_count
+  claim result.solved == standings.count(it => it is :solved | :starred)
+  claim result.starred == standings.count(it => it is :starred)
 
   // The tiles are the eight highest that are started or solved, in rising order.
   claim result.tiles.size <= 8
   claim every i in 1..result.tiles.size { result.tiles[i - 1] < result.tiles[i] }
-  claim every number in result.tiles { @standing(:fresh(chapter, number)) != :untouched }
+  claim every number in result.tiles { standings[number - 1] != :untouched }
   claim every number: FreshNumber {
-    @standing(:fresh(chapter, number)) == :untouched
+    standings[number - 1] == :untouched
       or result.tiles.has(number)
       or (result.tiles.size == 8 and number < result.tiles[0])
   }
 
-  var tally = Tally {}
+  var tiles = List<FreshNumber>()
   for number in 1..=fresh_count {
-    standing = @standing(:fresh(chapter, number))
-    if standing.is_solved { tally.solved += 1 }
-    if standing == :starred { tally.starred += 1 }
-    if standing != :untouched { tally.tiles.push(number) }
-    if tally.tiles.size > max_fresh_tiles { _ = tally.tiles.remove(0) }
+    invariant tiles.size <= 8
+    invariant every tile in tiles { tile < number and standings[tile - 1] != :untouched }
+    invariant every i in 1..tiles.size { tiles[i - 1] < tiles[i] }
+    invariant every lower in 1..number {
+      standings[lower - 1] == :untouched
+        or tiles.has(lower)
+        or (tiles.size == 8 and lower < tiles[0])
+    }
+
+    if standings[number - 1] != :untouched { tiles.push(number) }
+    if tiles.size > max_fresh_tiles { _ = tiles.remove(0) }
   }
 
-  tally
+  Tally {
+    solved: standings.count(it => it.is_solved),
+    starred: standings.count(it => it == :starred),
+    tiles,
+  }
 }

@@ -8,7 +8,7 @@ import ./layout
 import ./packing { Packing }
 import ./picture { Picture }
 import ./play
-import ./progress { Standing }
+import ./progress { Standing, Tally }
 
 const thumbnail_fineness = 40
 
@@ -38,7 +38,7 @@ pub view Shelf(on.close) {
 }
 
 view FreshPuzzles(chapter: Chapter, on.open) {
-  live tally = play.progress.tally(chapter)
+  live tally = Tally(play.progress.fresh_standings(chapter))
 
   <div class="fresh">
     <div class="row">
