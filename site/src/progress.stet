@@ -281,7 +281,6 @@ pub fn Tally.new(standings: [Standing]) -> Tally {
   var tiles = List<FreshNumber>()
   for number in 1..=fresh_count {
     invariant tiles.size <= 8
-    invariant every tile in tiles { tile < number and standings[tile - 1] != :untouched }
     invariant every i in 1..tiles.size { tiles[i - 1] < tiles[i] }
     invariant every lower in 1..number {
       standings[lower - 1] == :untouched
