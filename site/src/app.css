@@ -61,6 +61,7 @@ h2 { margin: 0; font-size: 1.9rem }
 }
 
 .remaining { margin: 0; color: var(--muted-foreground) }
+.chapter, .remaining { white-space: nowrap }
 
 @media (max-width: 56rem) {
   .app { max-width: 36rem; padding: 0 0.75rem }

@@ -129,3 +129,17 @@ test "when a chapter has no fresh puzzle left, the page says so, and its buttons
       == (place == 2)
   }
 }
+
+test "a fresh puzzle's heading, equations and working fit a small phone" {
+  set_time_limit(2m)
+  tab = open_tab("/?fresh={each("3-1", "4-999")}")
+  tab.resize(320, 640)
+  while tab.is_visible("Check") {
+    for button in ["Hint", "Show the working", "Show the answer", "Check"] {
+      expect not tab.overflows_horizontally(css("html"))
+      tab.click(button)
+    }
+  }
+
+  expect tab.is_visible("Next puzzle") and not tab.overflows_horizontally(css("html"))
+}

@@ -106,6 +106,8 @@ test "a full shelf fits a small phone, and nothing covers a tile's number" {
   shelf = tab.bounding_box(css("dialog"))
   expect shelf.x >= 0.0 and shelf.x + shelf.width <= 320.0
   expect not tab.overflows_horizontally(css("dialog"))
+  title = tab.bounding_box(css("dialog h2"))
+  expect tab.bounding_box("Close").x >= title.x + title.width
   (tags, tiles) = (tab.bounding_boxes(css(".tag")), tab.bounding_boxes(css(".tile")))
   expect tags.size == 64 and tiles.size == 64
   for i, tag in tags {

@@ -1,6 +1,6 @@
 .shelf { width: min(48rem, 100vw - 1.5rem); max-width: none }
 
-header { display: flex; align-items: center; justify-content: space-between }
+header { display: flex; flex-wrap: nowrap; align-items: center; justify-content: space-between }
 h2 { margin: 0; font-size: 1.5rem }
 h3 { margin: 0; font-size: 1.2rem }
 p { margin: 0 0 0.6rem }
