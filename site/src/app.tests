@@ -86,3 +86,9 @@ test "random use never breaks the page" {
   tab = open_tab("/?puzzle={each(1, 10, 32)}")
   tab.run_random_steps(80)
 }
+
+test "random use of a fresh puzzle never breaks the page" {
+  set_time_limit(2m)
+  tab = open_tab("/?fresh=4-999")
+  tab.run_random_steps(80)
+}

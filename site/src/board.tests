@@ -1,6 +1,7 @@
 import test_tabs { BrowserTab, css, open_blank_tab, open_tab, wait }
-import ./book { PuzzleNumber, recipe_for }
+import ./book { Chapter, PuzzleNumber, recipe_for }
 import ./edition { printed }
+import ./fresh { FreshNumber }
 import ./player { choose }
 import ./setter { make_puzzle, sketch_pose }
 
@@ -48,6 +49,19 @@ test "every puzzle is drawn as its sketch, and no blank's bend is shown or spoke
     expect tab.texts(css(".term:not(.blank)")).all(term => labels.has(term))
     expect tab.count(css(".term.blank")) > 0 and tab.value(css("#bend")) == ""
   }
+}
+
+test "a fresh puzzle is drawn as its sketch, with only clues in its blanks" {
+  (place, number) = (each(0..4), FreshNumber(each(1, 417, 999)))
+  tab = open_tab("/?fresh={place + 1}-{number}")
+  outline = fresh.outline_for(Chapter.all[place], number)
+  sketch = sketch_pose(fresh.seed_for(Chapter.all[place], number))
+  for circle, disc in layout.place(outline.packing.equations, sketch) {
+    shape = drawn(tab, letter(circle))
+    for i, part in [disc.x, disc.y, 1.0 / disc.bend] { expect shape[i].is_near(480.0 * part, 1e-6) }
+  }
+
+  expect tab.texts(css(".board .bend")).map(label => not label.has('?')) == outline.is_given
 }
 
 test "a screen reader hears a given's bend, and only the clue of a blank" {

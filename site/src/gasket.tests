@@ -29,7 +29,7 @@ test "the remainders that are listed are all that ever turn up" {
   expect remainders.size is 6 | 8
 }
 
-test "the same goes for every packing that a fresh puzzle could have" {
+test "the listed remainders are all that turn up in any packing that a fresh puzzle could have" {
   set_time_limit(2m)
   for root in fresh.all_roots() {
     remainders = Gasket(Packing(root), full_fineness).remainders

@@ -56,7 +56,7 @@ test "each puzzle's standing is worked out from its own solution" {
   expect solutions[number - 1] == solution
 }
 
-test "so is each fresh puzzle's" {
+test "each fresh puzzle's standing is worked out from its own solution" {
   set_time_limit(2m)
   chapter = Chapter.all[each(0..4)]
   for number in fresh_numbers() {
