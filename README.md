@@ -40,19 +40,23 @@ Each chapter also has fresh puzzles, numbered 1 to 999, which are played just as
 
 | Rule | Proved, for any puzzle | Only tested |
 |-|-|-|
-| Every bend is a whole number from a real packing | The bends keep the rule of sums in every listed equation. The first four, and each later circle with its trio, satisfy Descartes' theorem. The rim is negative, and the rest are positive. | That the circles touch, don't overlap, and end at their true sizes. That's tried on all 32 with their gaps filled, at five points from sketch to truth. The true sizes are read back from the page for all 32. |
-| The equations are those in the drawing | A circle's list has just those of the packing's equations that it's in and that still have a blank. | That the trios and pairs that touch in each of the 32 sketches are exactly the packing's equations, and that other circles are clearly apart. |
-| Each step needs at most two linked equations | Whichever blanks have been filled, there's a next step until none is left. It uses one or two of the packing's equations, and those alone force its answer from the known bends and the clues. | That the hint shows both equations, and that they and its written working are true. The working is checked in every position of all 32, and the page's hints are followed to the end of each. |
+| Every bend is a whole number from a real packing | The bends keep the rule of sums in every listed equation. The first four, and each later circle with its trio, satisfy Descartes' theorem. The rim is negative, and the rest are positive. | That the circles touch, don't overlap, and end at their true sizes. That's tried on every puzzle at five points from sketch to truth, and with their gaps filled on the book's 32 and a sample of fresh ones. The true sizes are read back from the page for those 32 and one fresh puzzle. |
+| The equations are those in the drawing | A circle's list has just those of the packing's equations that it's in and that still have a blank. | That the trios and pairs that touch in each puzzle's sketch are exactly the packing's equations, and that other circles are clearly apart. |
+| Each step needs at most two linked equations | Whichever blanks have been filled, there's a next step until none is left. It uses one or two of the packing's equations, and those alone force its answer from the known bends and the clues. | That the hint shows both equations, and that they and its written working are true. That no line of working begins with a negative multiple, and that doing what the words say gives the last line. The working is checked in every position of the book's 32 and of a sample of fresh puzzles, and along four routes through every fresh one. The page's hints are followed to the end of all 32 and three fresh ones. That each listed fresh puzzle can be made at all, since givens that leave no route are refused as it opens. |
 | A puzzle has one answer | No other numbers agree with all of the givens, the clues and the equations. | That a clue is written as the proof understands it, for every bend of up to three digits. |
 | A circle takes its true bend, and nothing else | A number is judged right exactly when it's the circle's bend. Once it's saved and replayed, a blank is filled just in that case, and no other circle changes. No save can put up a wrong label. | Reading the number from what's typed, the reply's wording, and the browser's storage. |
-| The sketch doesn't reveal true sizes | A blank has no label. While any blank is left, the game picks the sketch's pose to draw, and the puzzle's standing isn't "solved", whatever was saved. | That the page draws that pose and shows only clues in the blanks, and that the sketch differs from the truth, for all 32. That the shelf checks each save against the right puzzle's solution, and pictures only those that are solved. |
+| The sketch doesn't reveal true sizes | A blank has no label. While any blank is left, the game picks the sketch's pose to draw, and the puzzle's standing isn't "solved", whatever was saved. | That the page draws that pose and shows only clues in the blanks, for all 32 and twelve fresh ones. That every sketch is legible, and differs from the truth. That the shelf checks a book puzzle's save against the right solution, and pictures only those that are solved. |
 | A star means no slips and no hints | A puzzle has a star exactly when no blank is left and no slip or hint is saved. A slip is exactly a wrong number that fits the clue. No later answer or hint clears a slip or a hint. | That showing a hint saves it, that starting over clears a hint, its answer and any reply from another open tab too, and that the star is drawn. |
-| Progress isn't lost | An answer, a hint or starting over changes no other puzzle's save, and no method of a save but starting over loses anything. No handler starts a puzzle over without a yes in a dialog. Only the three functions for those changes write to storage. The next puzzle is an unsolved one, unless all are solved. | That those three functions write just that change, to the right puzzle. That all 32 puzzles are still those in site/src/golden/book.txt, and that saves outlast a reload. |
-| Each puzzle needs what its chapter names | Nothing. A puzzle with every bend given would pass the proofs above. | A separate, plain solver finishes each of the 32 with its chapter's techniques, and is stuck without any one of them. Each has three to five givens. |
+| Progress isn't lost | An answer, a hint or starting over changes no other puzzle's save, fresh or in the book, and no method of a save but starting over loses anything. No handler starts a puzzle over without a yes in a dialog. Only the three functions for those changes write to storage. The book's next puzzle is an unsolved one, unless all are solved. | That those three functions write just that change, to the right puzzle. That all 32 puzzles are still those in site/src/golden/book.txt, and that saves outlast a reload. |
+| Each puzzle needs what its chapter names | Nothing. A puzzle with every bend given would pass the proofs above. | A separate, plain solver finishes each of the book's 32 and the 3,996 fresh puzzles with its chapter's techniques, and is stuck without any one of them. Each has three to five givens. |
+| A fresh puzzle is fresh, and stays the same | Nothing. | The sizes, packings and sets of bends of all 3,996, as under "Fresh puzzles". That all of them still have the digests in fresh.tests, that the page's JavaScript takes the same answers for them, and that no packing changes if its sketch is out by a billionth. Reading the address. |
+| The shelf and "Next puzzle" go by what's solved | A fresh puzzle that has a blank to fill counts as solved, or as starred, just when its board would. The next one is the chapter's first unsolved one, going round, and there's none only if all are solved. The counts are of the solved and the starred, and the tiles are the eight highest that are started or solved, in rising order. | That the page shows those, and that its buttons open them. That the shelf fits 320 pixels. |
 
 **Where the proofs stop.** Apart from the question before starting over, and the limit on what may write to storage, they're about the rules' functions, for calls that return. That the page passes those the right values, and draws their answers, is only tested, and so are the remainders listed at the end. A packing's first four bends are checked at run time, as its recipe is made, and the proofs start from there. A save's slips and hints are taken at its word.
 
-**What "needs" means.** The solver may combine any two equations, or try all that the clues allow in any one. Someone who solves three equations at once can get through all of the last chapter without a clue.
+**What "needs" means.** The solver may combine any two equations, or try all that the clues allow in any one. Someone who solves three equations at once can get through all of the book's last chapter without a clue.
+
+**Speed** was measured by hand, and no test watches it. In Chromium with 200 fresh puzzles solved, the page and the shelf each opened in under 0.2 seconds, and an answer took about 20 ms, as it does with none. With all of them solved, the shelf took 0.4 seconds.
 
 ## Working on it
 
@@ -66,11 +70,13 @@ It's written in Stet, whose pages are experimental. It has been tried only in Ch
 | In site/src | Files |
 |-|-|
 | The mathematics | packing, clue, steps, soundness, puzzle, layout, gasket |
-| Choosing the puzzles | setter, book |
+| Choosing the puzzles | setter, book, fresh, catalog |
 | The rules of play, and their wording | game, verdict, working, notation, progress |
 | The page's state | play, unveiling |
 | The views | app, board, picture, entry, equations, hint, finale, shelf, guide |
 
-Each puzzle is made from its seed when it's opened, so a change to the setter or to a seed can change the book, and a test then fails. To replace a puzzle on purpose, give it a new `save_key` in book.stet and update its line in golden/book.txt. Players then start it afresh, and their old attempt stays unused in the save. Puzzles 25 to 32 have been replaced once, because the first ones didn't need their clues.
+Each of the book's puzzles is made from its seed when it's opened, so a change to the setter or to a seed can change the book, and a test then fails. To replace a puzzle on purpose, choose a packing that no fresh puzzle has, give it a new `save_key` below 1000 in book.stet, and update its line in golden/book.txt. Players then start it afresh, and their old attempt stays unused in the save. Puzzles 25 to 32 have been replaced once, because the first ones didn't need their clues.
+
+A fresh puzzle is grown from its seed in the same way, but finding one that needs just the right techniques can take thousands of tries. So the search in search.tests was run once, and site/src/fresh.txt lists the seeds and givens that it chose. Don't run it again to replace them, since players' links and saves depend on that list. Few packings can need last digits, so the second chapter draws on fewer than 50 and the fourth on 24, where the others have about 140.
 
 The page uses Stet's look, icons, dialogs, tooltips and extra/zoomable. It leaves out widgets/shortcuts, since its few keys belong to one text field, and widgets/toasts, since a reply should stay beside the answer that it's about. Only right answers go in, so there's nothing for extra/undo to take back.
