@@ -28,9 +28,21 @@ Each chapter also has fresh puzzles, numbered 1 to 999, which are played just as
 - **"Fresh puzzle"** opens the chapter's lowest-numbered unsolved one, and is disabled if there's none. The shelf has that button for each chapter.
 - **On the shelf,** a chapter counts its solved fresh puzzles and their stars, apart from the book's 32. Its eight highest-numbered that are started or solved get tiles. As in the book, it takes a right answer to start one.
 
+## Carrying on elsewhere
+
+An unsolved puzzle has a "Copy link to continue" button, which is disabled until a blank has been filled. If the browser won't copy, the page shows the address to copy by hand. That, or "Link copied.", goes once the link is out of date.
+
+- **What travels.** The answers do, and so do the slips and whether a hint was taken, or changing device would win the star back. Pins and half-typed answers don't.
+- **The address** is the puzzle's own, with `with` added, as in `?puzzle=1&with=0-0-2-7-6-3-10-0-0`. That's the count of slips, then 1 or 0 for a hint, and then each circle's bend without its sign, or 0 for a blank.
+- **Opening it** saves all that, and says "Carried on from your link." The address becomes the ordinary one, with no extra step for Back.
+- **It only adds to what that browser has.** A circle that's filled there stays filled, even if the link has it blank, since only starting over may lose an answer. A hint on either side counts, and so does the larger count of slips. A puzzle that's already solved there keeps its score and its star.
+- **A bad link.** If `with` can't be read, is cut short, or has a number that isn't its circle's bend, none of it is saved. The page says "That link's answers couldn't be read.", and the address becomes the ordinary one. If the address names no real puzzle, `with` is dropped without a message.
+- **Either message** stays until an answer is checked, the puzzle is started over or left, or the page is reloaded.
+
 ## Limits
 
 - **Starting over gives the star back,** so a player can take every hint, start over and retype the answers.
+- **A link is a snapshot.** Slips and hints that come after it was copied don't travel, and slips made separately on two devices aren't added together.
 - **Some circles in a sketch land near their true sizes,** though its pose doesn't depend on the bends. Given the rim's bend, a ruler and the clues get about three of the book's blanks in ten, but never a whole puzzle of it.
 - **"Needs" means within steps of at most two equations.** Three equations at once finish puzzles 25 to 32 with no clue. A hint may take a short cut by last digits that the puzzle doesn't need, as puzzle 24's do.
 - **Half-typed answers and pins aren't saved.** A half-typed answer goes on choosing another circle, and pins go on a reload or another puzzle.
