@@ -45,9 +45,9 @@ main {
 
 .heading {
   grid-area: heading;
-  display: flex;
+  display: grid;
+  grid-template-columns: 1fr auto;
   align-items: baseline;
-  justify-content: space-between;
 }
 
 h2 { margin: 0; font-size: 1.9rem }
@@ -62,6 +62,9 @@ h2 { margin: 0; font-size: 1.9rem }
 
 .remaining { margin: 0; color: var(--muted-foreground) }
 .chapter, .remaining { white-space: nowrap }
+
+#notice { grid-column: 1 / -1; margin: 0; color: var(--wrong) }
+#notice.good { color: var(--right) }
 
 @media (max-width: 56rem) {
   .app { max-width: 36rem; padding: 0 0.75rem }

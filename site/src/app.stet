@@ -19,7 +19,7 @@ claim before Progress.forget { dialog.confirm returned true }
 
 // Nor can one get round that by making an empty save, or by writing to storage in its own way.
 claim never uses Progress.new except [play.saved]
-claim never uses Storage.set except [play.submit, play.ask_for_hint, play.start_over]
+claim never uses Storage.set except [play.submit, play.ask_for_hint, play.carry_on, play.start_over]
 
 view Page() {
   var shows_shelf = false
@@ -78,6 +78,9 @@ view Heading() {
   <header class="heading">
     <h2>"{play.id.title()} " <span class="chapter">{play.id.chapter().title}</span></h2>
     if not play.is_solved { <p class="remaining">"{play.game.blank_count()} to find"</p> }
+    <p id="notice" role="status" class.good={play.notice?.is_good == true}>
+      {play.notice?.text else ""}
+    </p>
   </header>
 }
 

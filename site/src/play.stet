@@ -2,6 +2,7 @@
 import router
 import storage
 import ./catalog { PuzzleId }
+import ./link { read_attempt }
 import ./notation { signed }
 import ./packing { Equation }
 import ./progress { Answer, Progress }
@@ -25,6 +26,8 @@ pub live is_solved = @game.is_solved()
 pub var selected: Size = @game.next_blank(0) else 0
 pub var draft = ""
 pub var reply: Reply? = none
+// What came of the link that opened this puzzle.
+pub var notice: Reply? = none
 pub var pinned: List<Equation> = []
 pub var hint_depth = HintDepth.closed
 var pointed_at: Equation? = none
@@ -71,7 +74,24 @@ task follow_address {
 
   wanted = id_to_open()
   if wanted != @id { open(wanted) }
-  if id_in_address() is none { router.replace(address_of(wanted)) }
+  if id_in_address() is none {
+    router.replace(address_of(wanted))
+  } else if router.query("with") is some(text) {
+    carry_on(text)
+    router.replace(address_of(wanted))
+  }
+}
+
+fn carry_on(text: Str) {
+  carried = read_attempt(text, @puzzle) else {
+    @notice = Reply { text: "That link's answers couldn't be read.", is_good: false }
+    return
+  }
+
+  puzzle_id = @id
+  @saved.change(it => it.carry_on(puzzle_id, carried))
+  open(puzzle_id)
+  @notice = Reply { text: "Carried on from your link.", is_good: true }
 }
 
 // Another tab may start this puzzle over, or fill the selected circle. Whatever was typed or said
@@ -96,6 +116,7 @@ fn open(wanted: PuzzleId) {
   @id = wanted
   @last_seen = @attempt
   @pinned = []
+  @notice = none
   start_on(@game.next_blank(0) else 0)
 }
 
@@ -143,6 +164,7 @@ pub fn submit() {
     select_next_blank()
   }
 
+  @notice = none
   @reply = Reply { text, is_good: outcome is :right(_) }
 }
 

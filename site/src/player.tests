@@ -24,6 +24,8 @@ pub fn labels(tab: BrowserTab) -> Text { tab.texts(css(".board .bend")).join(" "
 
 pub fn reply(tab: BrowserTab) -> Text { tab.texts(css("#reply")).join("") }
 
+pub fn notice(tab: BrowserTab) -> Text { tab.texts(css("#notice")).join("") }
+
 pub fn listed(tab: BrowserTab) -> List<Text> { tab.texts(css(".equation")) }
 
 // The letters of the circles that are colored as the pair, and then as the trio.

@@ -199,6 +199,20 @@ pub fn Progress.note_hint(edit self, id: PuzzleId) {
   @attempts.get_or_insert(id.save_key(), Attempt {}).was_helped = true
 }
 
+// Adds what a link has brought to whatever is here already.
+pub fn Progress.carry_on(edit self, id: PuzzleId, carried: Attempt) {
+  // A finished puzzle's score is settled.
+  if @standing(id).is_solved { return }
+  edit attempt = @attempts.get_or_insert(id.save_key(), Attempt {})
+  for answer in carried.answers {
+    if not attempt.answers.has(answer) { attempt.answers.push(answer) }
+  }
+
+  // The link's slips may be these same ones, coming back or opened twice, so they aren't added up.
+  attempt.slips = max(attempt.slips, carried.slips)
+  attempt.was_helped = attempt.was_helped or carried.was_helped
+}
+
 pub fn Progress.forget(edit self, id: PuzzleId) {
   claim only_differs_in(id, old self, self)
   claim @attempt(id) == Attempt { answers: [], slips: 0, was_helped: false }
