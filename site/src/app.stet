@@ -10,7 +10,10 @@ import ./guide { Guide }
 import ./hint { Hint }
 import ./play
 import ./progress { Attempt, Progress }
+import ./sharing { BrowserCopier, Copier, CopyLink }
 import ./shelf { Shelf }
+
+with Copier = BrowserCopier {}
 
 const config = site.Config { base: "./" }
 
@@ -92,5 +95,6 @@ view Workbench() {
       if play.hint is some(step) { <Hint step={step}/> }
     </div>
     if play.hint is none { <EquationList/> }
+    <CopyLink key={play.link_query}/>
   </div>
 }

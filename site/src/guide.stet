@@ -33,7 +33,9 @@ pub view Guide(on.close) {
     <Techniques/>
     <p class="muted">
       "Choose a circle, type its bend and press Enter. ↑ and ↓ move between the blanks. "
-      "Solve a puzzle with no hints and no slips to earn a star."
+      "Solve a puzzle with no hints and no slips to earn a star. "
+      "To carry on with a puzzle on another device, press “Copy link to continue” "
+      "and open the link there."
     </p>
   </dialog.Dialog>
 }

@@ -2,7 +2,7 @@
 import router
 import storage
 import ./catalog { PuzzleId }
-import ./link { read_attempt }
+import ./link { read_attempt, write_attempt }
 import ./notation { signed }
 import ./packing { Equation }
 import ./progress { Answer, Progress }
@@ -51,6 +51,13 @@ pub live listed =
 
 // The equation whose circles are colored in the drawing.
 pub live traced = @listed.first_where(it => it == @pointed_at) else @listed.first()
+
+// The query of a link that carries this puzzle on. There's none until a blank has been filled.
+pub live link_query: Text? = if @game.is_known == @puzzle.is_given {
+  none
+} else {
+  "{address_of(@id)}&with={write_attempt(@attempt, @puzzle)}"
+}
 
 fn id_in_address() -> PuzzleId? {
   catalog.read_book(router.query("puzzle") else "")

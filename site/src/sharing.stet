@@ -1,0 +1,60 @@
+// The button that copies a link to carry the puzzle on elsewhere.
+import browser
+import icons { Icon }
+import ./play
+
+// The clipboard is behind a port of our own, so that a test can have it refuse.
+pub port Copier {
+  write(text: Str) within forever -> copied | refused
+}
+
+pub data BrowserCopier {}
+
+pub BrowserCopier is Copier {
+  fn write(self, text: Str) -> Copier.write {
+    if await Clipboard.write(text) { :copied } else { :refused }
+  }
+}
+
+type Outcome = untried | copied | refused(address: Text)
+
+// Key this by the link, so that it never shows an address that's out of date.
+pub view CopyLink() {
+  var outcome = Outcome.untried
+
+  fn copy_link() {
+    query = play.link_query else return
+    address = "{window.origin}{window.location.pathname}{query}"
+    @outcome = :untried
+    @outcome = if (await Copier.write(address)) is :copied { :copied } else { :refused(address) }
+  }
+
+  <div class="sharing">
+    <button class="ghost small" disabled={play.link_query is none} on.click={await copy_link()}>
+      <Icon name={icons.link}/>"Copy link to continue"
+    </button>
+    <p role="status">
+      if @outcome is :copied { "Link copied." }
+    </p>
+    if @outcome is :refused(address) { <ByHand address={address}/> }
+  </div>
+}
+
+view ByHand(address: Str) {
+  // On a phone, the keypad would otherwise cover it.
+  task come_into_view {
+    await next_draw()
+    Window.scroll_into_view("address")
+  }
+
+  <label>
+    "Copy this address to continue"
+    <textarea
+      id="address"
+      readonly
+      autofocus
+      value={address}
+      on.focus={document.active_element?.as<HTMLTextAreaElement>()?.select()}
+    ></textarea>
+  </label>
+}
