@@ -7,16 +7,61 @@ import ./puzzle { Puzzle }
 const blank = 0
 
 pub fn write_attempt(attempt: Attempt, puzzle: Puzzle) -> Text {
-  game = attempt.replay(puzzle)
-  var numbers: List<Int> = [attempt.slips, if attempt.was_helped { 1 } else { 0 }]
-  for circle in 0..puzzle.size() { numbers.push(game.label(circle)?.abs() else blank) }
-
-  numbers.map(number => "{number}").join("-")
+  write_numbers(numbers_for(attempt, puzzle))
 }
 
 // It's none if any part can't be read, or isn't true of this puzzle.
 pub fn read_attempt(text: Str, puzzle: Puzzle) -> Attempt? {
-  numbers = try read_numbers(text)
+  claim if result is some(attempt) {
+    every answer in attempt.answers { puzzle.packing.bends.get(answer.circle) == answer.bend }
+  }
+
+  attempt_from(try read_numbers(text), puzzle)
+}
+
+// Whatever has been saved, its link reads back as the same board, slips and hint.
+pub proof fn a_link_reads_back(attempt: Attempt, puzzle: Puzzle) {
+  claim read_attempt(write_attempt(attempt, puzzle), puzzle) is some(carried)
+    and carried.replay(puzzle).is_known == attempt.replay(puzzle).is_known
+    and carried.slips == attempt.slips
+    and carried.was_helped == attempt.was_helped
+}
+
+fn numbers_for(attempt: Attempt, puzzle: Puzzle) -> List<Int> {
+  claim result.size == 2 + puzzle.size() and every number in result { number >= 0 }
+  claim result[0] == attempt.slips and result[1] == if attempt.was_helped { 1 } else { 0 }
+  claim every circle, bend in puzzle.packing.bends {
+    result[2 + circle] == if attempt.replay(puzzle).is_known[circle] { bend.abs() } else { 0 }
+  }
+
+  game = attempt.replay(puzzle)
+  var numbers: List<Int> = [attempt.slips, if attempt.was_helped { 1 } else { 0 }]
+  for circle in 0..puzzle.size() { numbers.push(game.label(circle)?.abs() else blank) }
+
+  numbers
+}
+
+fn attempt_from(numbers: [Int], puzzle: Puzzle) -> Attempt? {
+  spec bends = puzzle.packing.bends
+  claim (result is not none)
+    == (numbers.size == 2 + bends.size
+      and 0 <= numbers[0] <= 65535
+      and 0 <= numbers[1] <= 1
+      and every circle, bend in bends {
+        numbers[2 + circle] == 0 or numbers[2 + circle] == bend.abs()
+      })
+
+  claim if result is some(attempt) {
+    attempt.slips == numbers[0]
+      and attempt.was_helped == (numbers[1] == 1)
+      and every answer: Answer {
+        attempt.answers.has(answer)
+          == (bends.get(answer.circle) == answer.bend
+            and not puzzle.is_given[answer.circle]
+            and numbers[2 + answer.circle] != 0)
+      }
+  }
+
   if numbers.size != 2 + puzzle.size() or numbers[1] is not 0 | 1 { return none }
   var answers = List<Answer>()
   for circle, bend in puzzle.packing.bends {
@@ -29,7 +74,33 @@ pub fn read_attempt(text: Str, puzzle: Puzzle) -> Attempt? {
   Attempt { answers, slips: try u16.of(numbers[0]), was_helped: numbers[1] == 1 }
 }
 
+fn write_numbers(numbers: [Int]) -> Text {
+  require numbers.size > 0 and every number in numbers { number >= 0 }
+  claim result.parts('-').size == numbers.size
+  claim every i, part in result.parts('-') { parsed_int(part) == numbers[i] }
+
+  var text = "{numbers[0]}"
+  for i in 1..numbers.size {
+    invariant text.parts('-').size == i
+    invariant every j, part in text.parts('-') { parsed_int(part) == numbers[j] }
+
+    proof parts_join(text, '-', signed_decimal(numbers[i]))
+    text.add("-{numbers[i]}")
+  }
+
+  text
+}
+
 fn read_numbers(text: Str) -> List<Int>? {
+  spec parts = text.parts('-')
+  claim match result {
+    some(numbers) => numbers.size == parts.size
+      and every i, part in parts { parsed_int(part) == numbers[i] }
+    none => any part in parts {
+      not (parsed_int(part) is some(n) and Int.min_value() <= n <= Int.max_value())
+    }
+  }
+
   var numbers = List<Int>()
   for part in text.split('-') { numbers.push(try part.to_int()) }
 

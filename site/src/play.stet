@@ -26,6 +26,7 @@ pub live is_solved = @game.is_solved()
 pub var selected: Size = @game.next_blank(0) else 0
 pub var draft = ""
 pub var reply: Reply? = none
+
 // What came of the link that opened this puzzle.
 pub var notice: Reply? = none
 pub var pinned: List<Equation> = []

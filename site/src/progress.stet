@@ -201,6 +201,24 @@ pub fn Progress.note_hint(edit self, id: PuzzleId) {
 
 // Adds what a link has brought to whatever is here already.
 pub fn Progress.carry_on(edit self, id: PuzzleId, carried: Attempt) {
+  spec before = old @attempt(id)
+  spec was_solved = old @standing(id).is_solved
+  claim only_differs_in(id, old self, self)
+  claim if not was_solved {
+    @attempt(id).slips == max(before.slips, carried.slips)
+      and @attempt(id).was_helped == (before.was_helped or carried.was_helped)
+      and every answer: Answer {
+        @attempt(id).answers.has(answer)
+          == (before.answers.has(answer) or carried.answers.has(answer))
+      }
+  }
+
+  // A link can't take a star away, or win one for a player who slipped or had a hint.
+  claim if was_solved { identical(self, old self) }
+  claim if not was_solved and (carried.slips > 0 or carried.was_helped) {
+    @standing(id) != :starred
+  }
+
   // A finished puzzle's score is settled.
   if @standing(id).is_solved { return }
   edit attempt = @attempts.get_or_insert(id.save_key(), Attempt {})
