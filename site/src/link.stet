@@ -1,7 +1,8 @@
 // An attempt, as the `with` of a link. That's numbers with hyphens between them: the slips, 1 or 0
 // for a hint, and then each circle's bend without its sign, or 0 for a blank. Every circle has its
 // place, so a link that's cut short or meant for another puzzle can't pass for a good one.
-import ./progress { Answer, Attempt }
+import ./catalog { PuzzleId }
+import ./progress { Answer, Attempt, Progress }
 import ./puzzle { Puzzle }
 
 const blank = 0
@@ -25,6 +26,33 @@ pub proof fn a_link_reads_back(attempt: Attempt, puzzle: Puzzle) {
     and carried.replay(puzzle).is_known == attempt.replay(puzzle).is_known
     and carried.slips == attempt.slips
     and carried.was_helped == attempt.was_helped
+}
+
+// Follows a link the whole way: it's written, read, added to any save, and replayed onto the board.
+pub proof fn a_link_fills_its_circles(
+  sent: Attempt,
+  progress: Progress,
+  id: PuzzleId,
+  puzzle: Puzzle,
+) {
+  require not progress.standing(id).is_solved
+
+  spec before = progress.attempt(id).replay(puzzle)
+  claim if read_attempt(write_attempt(sent, puzzle), puzzle) is some(carried)
+      and carried_on(progress, id, carried) returns after {
+    every circle, is_known in after.replay(puzzle).is_known {
+      is_known == (before.is_known[circle] or sent.replay(puzzle).is_known[circle])
+    }
+  }
+
+  a_link_reads_back(sent, puzzle)
+}
+
+// Only the proof above uses this, since a claim can't call a method that edits.
+fn carried_on(progress: Progress, id: PuzzleId, carried: Attempt) -> Attempt {
+  var after = progress
+  after.carry_on(id, carried)
+  after.attempt(id)
 }
 
 fn numbers_for(attempt: Attempt, puzzle: Puzzle) -> List<Int> {
