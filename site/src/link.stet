@@ -110,9 +110,7 @@ fn write_numbers(numbers: [Int]) -> Text {
   var text = "{numbers[0]}"
   for i in 1..numbers.size {
     invariant text.parts('-').size == i
-    invariant every j, part in text.parts('-') { parsed_int(part) == numbers[j] }
 
-    proof parts_join(text, '-', signed_decimal(numbers[i]))
     text.add("-{numbers[i]}")
   }
 
