@@ -40,6 +40,8 @@ pub view CopyLink() {
   </div>
 }
 
+// The field takes the focus itself, since `autofocus` would leave it in the answer's field on a
+// phone whose buttons don't take it.
 view ByHand(address: Str) {
   // On a phone, the keypad would otherwise cover it.
   task come_into_view {
@@ -52,8 +54,8 @@ view ByHand(address: Str) {
     <textarea
       id="address"
       readonly
-      autofocus
       value={address}
+      on.mount={element.focus()}
       on.focus={document.active_element?.as<HTMLTextAreaElement>()?.select()}
     ></textarea>
   </label>

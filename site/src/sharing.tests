@@ -132,6 +132,15 @@ test "a browser that won't copy shows the address, until any tab starts over"
   expect not phone.is_visible(by_hand) and phone.is_disabled(button)
 }
 
+test "the address takes the focus, even where a press leaves it in the answer's field"
+    with Copier = RefusingClipboard {} {
+  tab = open_tab("/?puzzle=1")
+  answer(tab, "D", "10")
+  expect tab.is_focused("Bend of E")
+  tab.fire_event(button, "click")
+  expect tab.is_focused(by_hand)
+}
+
 test "on a small phone, the button and the address fit, clear of the keypad"
     with Copier = RefusingClipboard {} {
   set_time_limit(2m)
