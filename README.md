@@ -14,7 +14,7 @@ Choose a circle, type its bend and press Enter. ↑ and ↓ move between the bla
 - **Equations.** The chosen circle's equations are listed beside the drawing. Point at one to see its circles, or pin it to keep it in view.
 - **Hints** show the one or two equations for the next step, then the working, and then the answer. No line of working begins with a negative multiple of a blank, and its words say how to get the last line from those above it.
 - **Stars.** A wrong answer is turned down at once, and counts as a slip if it fit the clue. No slips and no hints earns a star. Starting over clears all three.
-- **Puzzles.** The book has 32, each from a different packing, in four chapters: one equation, last digits, two equations, and both together. `?puzzle=17` links to one. Progress is saved in the browser.
+- **Puzzles.** The book has 32, each from a different packing, in four chapters: one equation, last digits, two equations, and both together. `?puzzle=17` links to one. Progress is saved in the browser, and a link can take a puzzle to another.
 - **The shelf** has a numbered tile for each, which shows its true picture once it's solved.
 
 ## Fresh puzzles
@@ -58,17 +58,18 @@ An unsolved puzzle has a "Copy link to continue" button, which is disabled until
 | A puzzle has one answer | No other numbers agree with all of the givens, the clues and the equations. | That a clue is written as the proof understands it, for every bend of up to three digits. |
 | A circle takes its true bend, and nothing else | A number is judged right exactly when it's the circle's bend. Once it's saved and replayed, a blank is filled just in that case, and no other circle changes. No save can put up a wrong label. | Reading the number from what's typed, the reply's wording, and the browser's storage. |
 | The sketch doesn't reveal true sizes | A blank has no label. While any blank is left, the game picks the sketch's pose to draw, and the puzzle's standing isn't "solved", whatever was saved. | That the page draws that pose and shows only clues in the blanks, for all 32 and twelve fresh ones. That every sketch is legible, and differs from the truth. That the shelf checks a book puzzle's save against the right solution, and pictures only those that are solved. |
-| A star means no slips and no hints | A puzzle has a star exactly when no blank is left and no slip or hint is saved. A slip is exactly a wrong number that fits the clue. No later answer or hint clears a slip or a hint. | That showing a hint saves it, that starting over clears a hint, its answer and any reply from another open tab too, and that the star is drawn. |
-| Progress isn't lost | An answer, a hint or starting over changes no other puzzle's save, fresh or in the book, and no method of a save but starting over loses anything. No handler starts a puzzle over without a yes in a dialog. Only the three functions for those changes write to storage. The book's next puzzle is an unsolved one, unless all are solved. | That those three functions write just that change, to the right puzzle. That all 32 puzzles are still those in site/src/golden/book.txt, and that saves outlast a reload. |
+| A star means no slips and no hints | A puzzle has a star exactly when no blank is left and no slip or hint is saved. A slip is exactly a wrong number that fits the clue. No later answer, hint or link clears a slip or a hint. A link that has either can't lead to a star in a puzzle that's still unsolved. | That showing a hint saves it, that starting over clears a hint, its answer and any reply from another open tab too, and that the star is drawn. |
+| Progress isn't lost | An answer, a hint, a link or starting over changes no other puzzle's save, fresh or in the book, and no method of a save but starting over loses anything. No handler starts a puzzle over without a yes in a dialog. Only the four functions for those changes write to storage. The book's next puzzle is an unsolved one, unless all are solved. | That those four functions write just that change, to the right puzzle. That all 32 puzzles are still those in site/src/golden/book.txt, and that saves outlast a reload. |
+| A link carries a puzzle on | Whatever is saved, its `with` reads back as the same filled circles, slips and hint. No `with` that's accepted has a wrong bend. Where the puzzle is unsolved, opening it leaves just those circles filled that were filled on either side, with the larger count of slips and either's hint. Where it's solved, the save doesn't change. | That the address names the right puzzle, and becomes the ordinary one with no step for Back. That `with` is at most 100 digits and hyphens, in the book's 32 and all 3,996 fresh puzzles. That a damaged or shortened one saves nothing. The button, the clipboard and the messages, and that they fit 320 pixels. |
 | Each puzzle needs what its chapter names | Nothing. A puzzle with every bend given would pass the proofs above. | A separate, plain solver finishes each of the book's 32 and the 3,996 fresh puzzles with its chapter's techniques, and is stuck without any one of them. Each has three to five givens. |
 | A fresh puzzle is fresh, and stays the same | Nothing. | The sizes, packings and sets of bends of all 3,996, as under "Fresh puzzles". That all of them still have the digests in fresh.tests, that the page's JavaScript takes the same answers for them, and that no packing changes if its sketch is out by a billionth. Reading the address. |
 | The shelf and "Next puzzle" go by what's solved | A fresh puzzle that has a blank to fill counts as solved, or as starred, just when its board would. The next one is the chapter's first unsolved one, going round, and there's none only if all are solved. The counts are of the solved and the starred, and the tiles are the eight highest that are started or solved, in rising order. | That the page shows those, and that its buttons open them. That the shelf fits 320 pixels. |
 
-**Where the proofs stop.** Apart from the question before starting over, and the limit on what may write to storage, they're about the rules' functions, for calls that return. That the page passes those the right values, and draws their answers, is only tested, and so are the remainders listed at the end. A packing's first four bends are checked at run time, as its recipe is made, and the proofs start from there. A save's slips and hints are taken at its word.
+**Where the proofs stop.** Apart from the question before starting over, and the limit on what may write to storage, they're about the rules' functions, for calls that return. That the page passes those the right values, and draws their answers, is only tested, and so are the remainders listed at the end. A packing's first four bends are checked at run time, as its recipe is made, and the proofs start from there. A save's slips and hints are taken at its word, and so are a link's, which anyone can edit.
 
 **What "needs" means.** The solver may combine any two equations, or try all that the clues allow in any one. Someone who solves three equations at once can get through all of the book's last chapter without a clue.
 
-**Speed** was measured by hand, and no test watches it. In Chromium with 200 fresh puzzles solved, the page and the shelf each opened in under 0.2 seconds, and an answer took about 20 ms, as it does with none. With all of them solved, the shelf took 0.4 seconds.
+**Speed** was measured by hand, and no test watches it. In Chromium with 200 fresh puzzles solved, the page and the shelf each opened in under 0.2 seconds, and an answer took about 20 ms, as it does with none. With all of them solved, the shelf took 0.4 seconds. With 12 answers saved for every one, a link opened in about 0.25 seconds.
 
 ## Working on it
 
@@ -83,12 +84,12 @@ It's written in Stet, whose pages are experimental. It has been tried only in Ch
 |-|-|
 | The mathematics | packing, clue, steps, soundness, puzzle, layout, gasket |
 | Choosing the puzzles | setter, book, fresh, catalog |
-| The rules of play, and their wording | game, verdict, working, notation, progress |
+| The rules of play, and their wording | game, verdict, working, notation, progress, link |
 | The page's state | play, unveiling |
-| The views | app, board, picture, entry, equations, hint, finale, shelf, guide |
+| The views | app, board, picture, entry, equations, hint, sharing, finale, shelf, guide |
 
 Each of the book's puzzles is made from its seed when it's opened, so a change to the setter or to a seed can change the book, and a test then fails. To replace a puzzle on purpose, choose a packing that no fresh puzzle has, give it a new `save_key` below 1000 in book.stet, and update its line in golden/book.txt. Players then start it afresh, and their old attempt stays unused in the save. Puzzles 25 to 32 have been replaced once, because the first ones didn't need their clues.
 
 A fresh puzzle is grown from its seed in the same way, but finding one that needs just the right techniques can take thousands of tries. So the search in search.tests was run once, and site/src/fresh.txt lists the seeds and givens that it chose. Don't run it again to replace them, since players' links and saves depend on that list. Few packings can need last digits, so the second chapter draws on fewer than 50 and the fourth on 24, where the others have about 140.
 
-The page uses Stet's look, icons, dialogs, tooltips and extra/zoomable. It leaves out widgets/shortcuts, since its few keys belong to one text field, and widgets/toasts, since a reply should stay beside the answer that it's about. Only right answers go in, so there's nothing for extra/undo to take back.
+The page uses Stet's look, icons, dialogs, tooltips and extra/zoomable. It leaves out widgets/shortcuts, since its few keys belong to one text field, and widgets/toasts, since a reply should stay beside the answer or the button that it's about. Only right answers go in, so there's nothing for extra/undo to take back.
