@@ -50,22 +50,62 @@ An unsolved puzzle has a "Copy link to continue" button, which is disabled until
 
 ## The rules that it keeps
 
-| Rule | Proved, for any puzzle | Only tested |
-|-|-|-|
-| Every bend is a whole number from a real packing | The bends keep the rule of sums in every listed equation. The first four, and each later circle with its trio, satisfy Descartes' theorem. The rim is negative, and the rest are positive. | That the circles touch, don't overlap, and end at their true sizes. That's tried on every puzzle at five points from sketch to truth, and with their gaps filled on the book's 32 and a sample of fresh ones. The true sizes are read back from the page for those 32 and one fresh puzzle. |
-| The equations are those in the drawing | A circle's list has just those of the packing's equations that it's in and that still have a blank. | That the trios and pairs that touch in each puzzle's sketch are exactly the packing's equations, and that other circles are clearly apart. |
-| Each step needs at most two linked equations | Whichever blanks have been filled, there's a next step until none is left. It uses one or two of the packing's equations, and those alone force its answer from the known bends and the clues. | That the hint shows both equations, and that they and its written working are true. That no line of working begins with a negative multiple, and that doing what the words say gives the last line. The working is checked in every position of the book's 32 and of a sample of fresh puzzles, and along four routes through every fresh one. The page's hints are followed to the end of all 32 and three fresh ones. That each listed fresh puzzle can be made at all, since givens that leave no route are refused as it opens. |
-| A puzzle has one answer | No other numbers agree with all of the givens, the clues and the equations. | That a clue is written as the proof understands it, for every bend of up to three digits. |
-| A circle takes its true bend, and nothing else | A number is judged right exactly when it's the circle's bend. Once it's saved and replayed, a blank is filled just in that case, and no other circle changes. No save can put up a wrong label. | Reading the number from what's typed, the reply's wording, and the browser's storage. |
-| The sketch doesn't reveal true sizes | A blank has no label. While any blank is left, the game picks the sketch's pose to draw, and the puzzle's standing isn't "solved", whatever was saved. | That the page draws that pose and shows only clues in the blanks, for all 32 and twelve fresh ones. That every sketch is legible, and differs from the truth. That the shelf checks a book puzzle's save against the right solution, and pictures only those that are solved. |
-| A star means no slips and no hints | A puzzle has a star exactly when no blank is left and no slip or hint is saved. A slip is exactly a wrong number that fits the clue. No later answer, hint or link clears a slip or a hint. A link that has either can't lead to a star in a puzzle that's still unsolved. | That showing a hint saves it, that starting over clears a hint, its answer and any reply from another open tab too, and that the star is drawn. |
-| Progress isn't lost | An answer, a hint, a link or starting over changes no other puzzle's save, fresh or in the book, and no method of a save but starting over loses anything. No handler starts a puzzle over without a yes in a dialog. Only the four functions for those changes write to storage. The book's next puzzle is an unsolved one, unless all are solved. | That those four functions write just that change, to the right puzzle. That all 32 puzzles are still those in site/src/golden/book.txt, and that saves outlast a reload. |
-| A link carries a puzzle on | Whatever is saved, its `with` reads back as the same filled circles, slips and hint. No `with` that's accepted has a wrong bend. Where the puzzle is unsolved, opening it leaves just those circles filled that were filled on either side, with the larger count of slips and either's hint. Where it's solved, the save doesn't change. | That the address names the right puzzle, and becomes the ordinary one with no step for Back. That `with` is at most 100 digits and hyphens, in the book's 32 and all 3,996 fresh puzzles. That a damaged or shortened one saves nothing. The button, the clipboard and the messages, and that they fit 320 pixels. |
-| Each puzzle needs what its chapter names | Nothing. A puzzle with every bend given would pass the proofs above. | A separate, plain solver finishes each of the book's 32 and the 3,996 fresh puzzles with its chapter's techniques, and is stuck without any one of them. Each has three to five givens. |
-| A fresh puzzle is fresh, and stays the same | Nothing. | The sizes, packings and sets of bends of all 3,996, as under "Fresh puzzles". That all of them still have the digests in fresh.tests, that the page's JavaScript takes the same answers for them, and that no packing changes if its sketch is out by a billionth. Reading the address. |
-| The shelf and "Next puzzle" go by what's solved | A fresh puzzle that has a blank to fill counts as solved, or as starred, just when its board would. The next one is the chapter's first unsolved one, going round, and there's none only if all are solved. The counts are of the solved and the starred, and the tiles are the eight highest that are started or solved, in rising order. | That the page shows those, and that its buttons open them. That the shelf fits 320 pixels. |
+What's proved holds for any puzzle. What's only tested was tried on the cases that are named.
 
-**Where the proofs stop.** Apart from the question before starting over, and the limit on what may write to storage, they're about the rules' functions, for calls that return. That the page passes those the right values, and draws their answers, is only tested, and so are the remainders listed at the end. A packing's first four bends are checked at run time, as its recipe is made, and the proofs start from there. A save's slips and hints are taken at its word, and so are a link's, which anyone can edit.
+**Every bend is a whole number from a real packing.**
+- Proved: The bends keep the rule of sums in every equation. The first four satisfy Descartes' theorem, which says when four circles can all touch, and so does each later circle with its trio. The rim is negative, and the rest are positive.
+- Only tested: The circles touch, don't overlap, and end at their true sizes. That's tried on every puzzle at five points from sketch to truth, and with the gaps filled on the book and a sample of fresh ones. The sizes are read back from the page for the book and one fresh puzzle. The remainders that a solved puzzle lists are all that turn up.
+
+**The equations are those in the drawing.**
+- Proved: A circle's list has exactly the equations that it's in and that still have a blank.
+- Only tested: In every sketch, the trios and pairs that touch are exactly the puzzle's equations, and other circles are clearly apart.
+
+**Each step needs at most two linked equations.**
+- Proved: Whichever blanks you've filled, there's a next step until none is left. It uses one or two equations, which force its answer from the known bends and the clues.
+- Only tested: The hint shows those equations, and its working is true and reads as "How to play" says. That's checked in every position of the book and of a sample of fresh puzzles, and along four routes through every fresh one. On the page, hints are followed to the end of the book's 32 and three fresh ones.
+
+**A puzzle has one answer.**
+- Proved: No other numbers agree with all of the givens, the clues and the equations.
+- Only tested: A clue such as `??7` is written correctly, for every bend of up to three digits.
+
+**A circle takes its true bend, and nothing else.**
+- Proved: A number is accepted exactly when it's the circle's bend, and it fills no other circle. Even a damaged save can't put a wrong number in a circle.
+- Only tested: Reading the number from what's typed, and the reply's wording.
+
+**The sketch doesn't reveal true sizes.**
+- Proved: A blank's bend is never its label. While any blank is left, the sketch is chosen for drawing, and the puzzle doesn't count as solved.
+- Only tested: Every sketch is legible, and differs from the truth. The page draws the sketch with only clues in its blanks, for the book and twelve fresh puzzles. The shelf pictures only solved puzzles.
+
+**A star means no slips and no hints.**
+- Proved: A puzzle has a star exactly when no blank is left and no slip or hint is saved. A slip is exactly a wrong number that fits the clue. Only starting over clears a slip or a hint.
+- Only tested: Showing a hint saves it. Starting over clears a hint, its answer and any reply from other open tabs too.
+
+**Progress isn't lost.**
+- Proved: Answering, taking a hint, opening a link and starting over are the only things that write to storage. Each one's change touches no other puzzle, and only starting over removes anything. Starting over takes a yes in a dialog.
+- Only tested: The page writes just that change, to the right puzzle. Saves outlast a reload. The book's 32 are still those in site/src/golden/book.txt, so old saves still fit them.
+
+**A link carries a puzzle on.**
+- Proved: A copied link reads back as the same filled circles, slips and hint, and no link can fill a circle wrongly. In an unsolved puzzle, opening it leaves exactly those circles filled that were filled on either side, with the larger count of slips and either side's hint. A solved puzzle's save doesn't change.
+- Only tested: A link that's damaged, cut short or has a wrong bend is refused whole. The address names the right puzzle, and becomes the ordinary one with no step for Back. `with` is at most 100 digits and hyphens, in all 4,028 puzzles. The button, the clipboard and the messages work, and fit 320 pixels.
+
+**The shelf and "Next puzzle" go by what's solved.**
+- Proved: In the book, the next puzzle is an unsolved one. Among a chapter's fresh puzzles, it's the first unsolved one after this, going round. There's none only if all are solved. A chapter's counts of fresh puzzles and stars are right, and its tiles are the eight highest that are started or solved, in rising order.
+- Only tested: The buttons open those puzzles, and the shelf fits 320 pixels.
+
+**Each puzzle needs what its chapter names.**
+- Proved: Nothing. A puzzle with every bend given would pass the proofs above.
+- Only tested: A separate, plain solver finishes each of the 4,028 puzzles with its chapter's techniques, and is stuck without any one of them. Each has three to five givens.
+
+**A fresh puzzle is fresh, and stays the same.**
+- Proved: Nothing.
+- Only tested: All 3,996 have the sizes, packings and sets of bends that "Fresh puzzles" describes. They still match the digests in fresh.tests, and the page's JavaScript takes the same answers for them. No packing changes if its sketch is out by a billionth. An address opens the puzzle that it names.
+
+**Where the proofs stop.** These gaps apply to all of the rules.
+- **The page.** That it gives the rules the right values, and draws what they answer, is only tested. The exceptions are the question before starting over, and what may write to storage.
+- **Whether a book puzzle counts as solved.** Its save is compared with a stored solution, and it's only tested that this is the right puzzle's. Its star, its tile, "Next puzzle" and what a link does to it all depend on that. For a fresh puzzle that has a blank, it's proved.
+- **The browser's storage.** Nothing proves that the browser keeps a save. One can be lost if the browser is killed soon after, or if two tabs save at the same moment. If the browser refuses to save, the page says so.
+- **Crashes.** The proofs rule out wrong answers, but not a crash. A packing's first four bends, and that a fresh puzzle's givens are enough, are checked each time it's made. That every puzzle passes those checks is only tested.
+- **Cheating.** Anyone can edit the slips and the hint in a save or a link.
 
 **What "needs" means.** The solver may combine any two equations, or try all that the clues allow in any one. Someone who solves three equations at once can get through all of the book's last chapter without a clue.
 
