@@ -1,8 +1,8 @@
-import test_tabs { BrowserTab, css, open_blank_tab, open_tab, wait }
+import test_tabs { BrowserTab, css, open_tab, wait }
 import ./book { Chapter, PuzzleNumber, recipe_for }
 import ./edition { printed }
 import ./fresh { FreshNumber }
-import ./player { choose }
+import ./player { choose, open_on_phone }
 import ./setter { make_puzzle, sketch_pose }
 
 with test_tabs
@@ -82,16 +82,8 @@ test "each label is in the middle of its own circle, and is narrower than it" {
   }
 }
 
-fn open_on_phone(width: Int, number: Int) -> BrowserTab {
-  tab = open_blank_tab()
-  tab.add_touch_screen()
-  tab.resize(width, 740)
-  tab.visit("/?puzzle={number}")
-  tab
-}
-
 test "on a small phone, a circle beside the zoom buttons can be tapped" {
-  tab = open_on_phone(320, 30)
+  tab = open_on_phone("/?puzzle=30", 320, 740)
   tab.tap(css("#circle-M .disc"))
   expect tab.is_visible("Bend of M")
   tab.tap("Zoom in")
@@ -102,7 +94,7 @@ test "on a small phone, a circle beside the zoom buttons can be tapped" {
 // `point_at` fails if anything else is at its point.
 test "nothing lies over the edge of the packing, on a phone of any width" {
   set_time_limit(2m)
-  tab = open_on_phone(each(320, 360, 390, 430), 30)
+  tab = open_on_phone("/?puzzle=30", each(320, 360, 390, 430), 740)
   for degrees in 0..360 by 5 {
     angle = F64(degrees) * layout.half_turn / 180.0
     expect tab.point_at(css(".board"), 475.0 * angle.cos(), 475.0 * angle.sin()) succeeds

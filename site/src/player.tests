@@ -69,3 +69,11 @@ pub fn open_with_save(address: Str, attempts: [Text]) -> BrowserTab {
   tab.visit(address)
   tab
 }
+
+pub fn open_on_phone(address: Str, width: Int, height: Int) -> BrowserTab {
+  tab = open_blank_tab()
+  tab.add_touch_screen()
+  tab.resize(width, height)
+  tab.visit(address)
+  tab
+}

@@ -1,0 +1,47 @@
+import test_tabs { BrowserTab, css }
+import ./player { open_on_phone, reply }
+
+with test_tabs
+
+// Touches the middle of each key. A step scrolls to reach a key that's covered or off the screen,
+// so this also checks that the page hasn't moved.
+fn touch(tab: BrowserTab, keys: [Str]) {
+  for key in keys {
+    (box, drawing) = (tab.bounding_box(key), tab.bounding_box(css(".board")))
+    tab.finger_down(key, box.width / 2.0, box.height / 2.0)
+    expect tab.bounding_box(css(".board")) == drawing
+    tab.finger_up()
+  }
+}
+
+test "on an ordinary phone, the keypad takes the first puzzle's first answer" {
+  (width, height) = each((390, 664), (375, 667), (360, 640))
+  tab = open_on_phone("/?puzzle=1", width, height)
+  touch(tab, ["1", "0", "Check"])
+  expect reply(tab) == "Yes, D is 10." and tab.is_visible("2 to find")
+}
+
+test "on a tall phone, the keypad takes a later puzzle's first answer" {
+  tab = open_on_phone("/?puzzle=8", 412, 915)
+  touch(tab, ["3", "2", "Check"])
+  expect reply(tab) == "Yes, A is 32."
+}
+
+test "once a blank is filled, the link's button can be scrolled to and pressed" {
+  (width, height) = each((320, 640), (390, 664), (412, 915))
+  tab = open_on_phone("/?puzzle=1", width, height)
+  touch(tab, ["1", "0", "Check"])
+  tab.scroll_by(css(".entry"), 0.0, 2000.0)
+  touch(tab, ["Copy link to continue"])
+  expect tab.is_visible("Link copied.")
+}
+
+test "the keypad still works while the page says that it can't save" {
+  tab = open_on_phone("/?puzzle=1", 390, 664)
+  tab.set_storage_full(true)
+  tab.type("Bend of D", "10")
+  tab.press("enter")
+  expect tab.is_visible("Your changes couldn't be saved on this device.")
+  touch(tab, ["7", "Check"])
+  expect reply(tab) == "Yes, E is 7."
+}
