@@ -8,7 +8,7 @@ function findCovered() {
   for (const element of document.querySelectorAll("body *")) element.style.pointerEvents = "auto";
 
   const faults = new Set();
-  const unseen = new Set(document.querySelectorAll(".entry :is(input, button)"));
+  const unseen = new Set(document.querySelectorAll(":is(.answer, .keypad) :is(input, button)"));
   const controls = [...unseen];
   if (controls.length !== 15) faults.add(`there are ${controls.length} controls`);
   const end = document.documentElement.scrollHeight - innerHeight;

@@ -1,4 +1,4 @@
-.entry { display: grid; gap: 0.4rem; max-width: none }
+.entry { position: relative; display: grid; gap: 0.4rem; max-width: none }
 
 .answer { display: flex; align-items: center; gap: 0.5rem }
 .answer :global(button) { height: 2.9rem; padding-inline: 1rem }
@@ -11,6 +11,21 @@ input { flex: 1; width: 0; min-width: 0; height: 2.9rem }
 .reply-room { min-height: 1.4em }
 #reply { margin: 0; color: var(--wrong); font-size: 0.93em }
 #reply.good { color: var(--right) }
+
+/* They float above the answer, so that no key moves when one appears. */
+.notices { position: absolute; inset: auto 0.75rem 100% }
+
+.notices :global([role]) {
+  display: flex;
+  align-items: center;
+  justify-content: space-between;
+  gap: 0.5rem;
+  margin-bottom: 0.4rem;
+  padding: 0.4rem 0.75rem;
+  border: 1px solid var(--wrong);
+  border-radius: 0.6rem;
+  background: var(--blank);
+}
 
 .keypad {
   display: none;
@@ -37,6 +52,7 @@ input { flex: 1; width: 0; min-width: 0; height: 2.9rem }
   .entry {
     position: sticky;
     bottom: 0;
+    z-index: 1; /* Otherwise anything that's dimmed, such as a disabled button, is drawn on top. */
     order: 2;
     gap: 0.2rem;
     margin-inline: -0.75rem;

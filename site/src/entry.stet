@@ -1,5 +1,6 @@
 // Where the selected circle's bend is typed.
 import icons { Icon }
+import notices { Notice, Notices }
 import ./hint { HintButton }
 import ./notation { letter, signed }
 import ./play
@@ -47,7 +48,18 @@ pub view Entry() {
       </p>
     </div>
     <Keypad/>
+    // Left to itself, Stet shows these at the foot of the window, where the keypad is.
+    <div class="notices"><Notices show={Message}/><Notices status show={Message}/></div>
   </form>
+}
+
+view Message(notice: Notice) {
+  <span>{notice.text}</span>
+  for option in notice.choices key option.choice {
+    <notices.Button notice={notice} choice={option.choice} on.click={focus()}>
+      {option.label}
+    </notices.Button>
+  }
 }
 
 // A phone's own keyboard would cover the drawing, and its number pad may have no minus sign.

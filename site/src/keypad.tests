@@ -1,7 +1,9 @@
-import test_tabs { BrowserTab, css }
-import ./player { open_on_phone, reply }
+import test_tabs { BrowserTab, css, open_tab }
+import ./player { answer, open_on_phone, reply }
 
 with test_tabs
+
+const cannot_save = "Your changes couldn't be saved on this device."
 
 // Touches the middle of each key. A step scrolls to reach a key that's covered or off the screen,
 // so this also checks that the page hasn't moved.
@@ -41,7 +43,22 @@ test "the keypad still works while the page says that it can't save" {
   tab.set_storage_full(true)
   tab.type("Bend of D", "10")
   tab.press("enter")
-  expect tab.is_visible("Your changes couldn't be saved on this device.")
+  expect tab.is_visible(cannot_save)
   touch(tab, ["7", "Check"])
   expect reply(tab) == "Yes, E is 7."
+}
+
+test "dismissing that notice goes back to the answer" {
+  tab = open_tab("/?puzzle=1")
+  tab.set_storage_full(true)
+  answer(tab, "D", "10")
+  tab.click("Dismiss")
+  expect not tab.is_visible(cannot_save) and tab.is_focused("Bend of E")
+}
+
+test "the page also says that it can't save a puzzle's last answer" {
+  tab = open_tab("/?puzzle=1&with=0-0-2-7-6-3-10-7-0")
+  tab.set_storage_full(true)
+  answer(tab, "F", "19")
+  expect tab.is_visible(cannot_save) and tab.is_visible("Next puzzle")
 }
