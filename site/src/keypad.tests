@@ -62,3 +62,18 @@ test "the page also says that it can't save a puzzle's last answer" {
   answer(tab, "F", "19")
   expect tab.is_visible(cannot_save) and tab.is_visible("Next puzzle")
 }
+
+test "on the smallest phone, the field shows all that's been tapped, and its buttons fit" {
+  (address, name, keys) =
+    each(("/?fresh=1-1", "E", ["1", "5", "4"]), ("/?fresh=2-5", "R", ["−", "1", "5"]))
+
+  tab = open_on_phone(address, 320, 568)
+  tab.tap(css("#circle-{name} .disc"))
+  for key in keys { tab.tap(key) }
+
+  expect tab.value("Bend of {name}") == keys.join("")
+  expect not tab.overflows_horizontally("Bend of {name}")
+  for box in [tab.bounding_box("Check"), tab.bounding_box("Hint")] {
+    expect box.x >= 0.0 and box.x + box.width <= 320.0
+  }
+}
