@@ -1,11 +1,21 @@
 .entry { position: relative; display: grid; gap: 0.4rem; max-width: none }
 
-.answer { display: flex; align-items: center; gap: 0.5rem }
+.answer { display: flex; flex-wrap: wrap; align-items: center; gap: 0.5rem }
 .answer :global(button) { height: 2.9rem; padding-inline: 1rem }
 
 .name, input { font: 1.7rem var(--font-math) }
-.name { flex: none; width: 2.9rem; white-space: nowrap }
-input { flex: 1; width: 0; min-width: 0; height: 2.9rem }
+.name { flex: none; width: 1.7em; white-space: nowrap }
+
+/* It always has room for five characters, though a minus sign is wider than a digit. */
+input { flex: 1 0 calc(6ch + 0.8em); width: 0; height: 2.9rem; padding-inline: 0.35em }
+
+/* Everything else gives way, so that the row needn't wrap. */
+@media (max-width: 23rem) {
+  .answer { gap: 0.25rem }
+  .answer :global(button) { flex-grow: 1; padding-inline: 0.4rem }
+  .answer :global(svg) { display: none }
+  .name, input { font-size: min(1.7rem, 8vw) }
+}
 
 /* This keeps the equations from jumping when a reply comes and goes. */
 .reply-room { min-height: 1.4em }
