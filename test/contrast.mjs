@@ -47,14 +47,43 @@ async function findUnreadable(screenshot) {
     check(button.ariaLabel, button, button.getBoundingClientRect());
   }
 
+  const behind = (element) => commonestColor(element.getBoundingClientRect());
+  for (const other of top.querySelectorAll(".equation:not([aria-current=true])")) {
+    const traced = top.querySelector(".equation[aria-current=true]");
+    if (contrast(behind(traced), behind(other)) < 3) {
+      faults.push(`the equation in use looks like ${other.textContent}`);
+    }
+  }
+
   return faults;
 }
 
 // Each is an address and what to press there.
-const scenes = [["?puzzle=1", "Hint"]];
+const scenes = [
+  ["?puzzle=1", "Hint"],
+  ...[1, 2, 3, 4].map((place) => ["?puzzle=2", `.line:nth-of-type(${place}) .equation`]),
+  ["?puzzle=2", ".pin", "#circle-E", "Check"],
+  ["?puzzle=17", "Hint", "Show the working", "Show the answer"],
+  ["?puzzle=17", "Hint", ".equation + .equation"],
+  ["?puzzle=1", "Puzzles"],
+  ["?puzzle=1", "How to play"],
+  ["?puzzle=1&with=0-0-2-7-6-3-10-0-0", "Puzzles"],
+  ["?puzzle=1&with=0-0-2-7-6-3-10-0-0", "Start over"],
+  ["?puzzle=1&with=0-0-2-7-6-3-10-7-19"],
+  ["?puzzle=1&with=0-0-2-7-6-3-10-7-19", "Puzzles"],
+];
 
 await withTab(async (tab) => {
-  await tab.send("Emulation.setDeviceMetricsOverride", { width: 1280, height: 1800, deviceScaleFactor: 1, mobile: false });
+  async function check(situation, x, y) {
+    await tab.send("Input.dispatchMouseEvent", { type: "mouseMoved", x, y });
+    await tab.run(() => document.getAnimations().forEach((it) => it.finish()));
+    const { data } = await tab.send("Page.captureScreenshot");
+    expectNone(situation, await tab.run(findUnreadable, data));
+  }
+
+  // The window is tall enough for a screenshot to show the whole shelf.
+  const size = { width: 1280, height: 1800, deviceScaleFactor: 1, mobile: false };
+  await tab.send("Emulation.setDeviceMetricsOverride", size);
   for (const theme of ["light", "dark"]) {
     await tab.send("Emulation.setEmulatedMedia", {
       features: [
@@ -66,9 +95,12 @@ await withTab(async (tab) => {
     for (const [query, ...targets] of scenes) {
       await tab.visit(query);
       for (const target of targets) await tab.press(target);
-      await tab.run(() => document.getAnimations().forEach((it) => it.finish()));
-      const { data } = await tab.send("Page.captureScreenshot");
-      expectNone(`${[query, ...targets].join(" ")} in ${theme}`, await tab.run(findUnreadable, data));
+      const situation = `${[query, ...targets].join(" ")} in ${theme}`;
+      const traced = await tab.run(() => {
+        return document.querySelector(".equation[aria-current=true]")?.getBoundingClientRect().toJSON();
+      });
+      if (traced) await check(`${situation}, pointed at`, traced.x + 10, traced.y + 10);
+      await check(situation, 0, 0);
     }
   }
 });
