@@ -38,6 +38,16 @@ h3 { margin: 0; font-size: 1.15rem }
 .pin[aria-pressed="true"] { color: var(--foreground) }
 .pin[aria-pressed="true"] :global(svg) { fill: currentColor }
 
+/* The look gives these the theme's colors for a selection, which can't be mixed with ours. */
+@media (forced-colors: active) {
+  .equation[aria-current="true"], .pin[aria-pressed="true"] {
+    background: Highlight;
+    color: HighlightText;
+  }
+
+  .term, .term.blank { border-color: currentColor; background: none }
+}
+
 /* On a phone, the equations go right under the drawing. */
 @media (max-width: 56rem) {
   .rule { order: 1; font-size: 1.1rem }

@@ -51,6 +51,11 @@ p { margin: 0 0 0.6rem }
 .star { position: absolute; top: -0.3rem; right: -0.3rem; color: var(--trio-edge) }
 .star :global(svg) { fill: currentColor }
 
+/* The look gives the open puzzle's tile the theme's color for selected text. */
+@media (forced-colors: active) {
+  .tile[aria-current="true"] :is(.cover, .tag) { background: Highlight }
+}
+
 @media (max-width: 36rem) {
   .tiles { grid-template-columns: repeat(4, 1fr) }
 }
