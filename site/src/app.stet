@@ -53,7 +53,15 @@ view Page() {
         if play.is_solved { <Finale/> } else { <Workbench/> }
       </div>
     </main>
-    if @shows_shelf { <Shelf on.close={@shows_shelf = false}/> }
+    if @shows_shelf {
+      <Shelf
+        on.open={
+          @shows_shelf = false
+          get_ready_to_type()
+        }
+        on.close={@shows_shelf = false}
+      />
+    }
     if @shows_guide { <Guide on.close={@shows_guide = false}/> }
     <dialog.ConfirmDialog/>
     <tooltips.Tooltips/>
@@ -74,7 +82,21 @@ action start_over() {
   id = play.id
   question = "Start {id.title().lower_ascii()} over?"
   detail = "This clears your answers to it, along with its slips, hints and star."
-  if await dialog.confirm(question, detail: detail, accept: "Clear it") { play.start_over(id) }
+  if await dialog.confirm(question, detail: detail, accept: "Clear it") {
+    play.start_over(id)
+    get_ready_to_type()
+  }
+}
+
+// A dialog gives the focus back to its button as it closes, so this waits until it has.
+action get_ready_to_type() {
+  restart if running
+
+  await next_draw()
+  entry.focus()
+
+  // On a short screen, that has scrolled past the drawing.
+  Window.scroll_into_view("top")
 }
 
 view Heading() {

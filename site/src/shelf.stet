@@ -12,7 +12,7 @@ import ./progress { Standing, Tally }
 
 const thumbnail_fineness = 40
 
-pub view Shelf(on.close) {
+pub view Shelf(on.open, on.close) {
   live solved = Chapter.all.sum(
     chapter => chapter.puzzles().count(number => play.progress.standing(:book(number)).is_solved)
   )
@@ -29,9 +29,9 @@ pub view Shelf(on.close) {
         <h3 id="chapter-{chapter.name}">{chapter.title}</h3>
         <p class="muted">{chapter.advice}</p>
         <div class="tiles">
-          for number in chapter.puzzles() { <Tile id={:book(number)} on.open={on.close()}/> }
+          for number in chapter.puzzles() { <Tile id={:book(number)} on.open={on.open()}/> }
         </div>
-        <FreshPuzzles chapter={chapter} on.open={on.close()}/>
+        <FreshPuzzles chapter={chapter} on.open={on.open()}/>
       </section>
     }
   </dialog.Dialog>
