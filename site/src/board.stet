@@ -1,5 +1,4 @@
 // The drawing of the packing.
-import extra/zoomable { Zoomable }
 import ./entry
 import ./layout { Disc }
 import ./notation { full_name, letter, signed }
@@ -8,6 +7,7 @@ import ./picture { Picture, scale }
 import ./play
 import ./unveiling
 import ./verdict { describe }
+import ./zooming { Frame }
 
 // Large circles don't get labels to match, which would drown the small ones.
 const max_label_radius = 0.2
@@ -16,7 +16,7 @@ const max_label_radius = 0.2
 const label_fineness = 110.0
 
 pub view Board() {
-  <Zoomable label="The packing" key={(play.id, play.is_solved)}>
+  <Frame>
     <svg
       class="board"
       class.solved={play.is_solved}
@@ -27,7 +27,7 @@ pub view Board() {
       <circle class="backdrop" r={scale + 4.0}/>
       if play.is_solved { <Solution/> } else { <Sketch/> }
     </svg>
-  </Zoomable>
+  </Frame>
 }
 
 live pose = play.game.pose(play.sketch, unveiling.relaxed)
@@ -105,7 +105,7 @@ fn spoken_label(circle: Size) -> Text {
 
 // A circle's letter over its bend or its clue. It's laid out for a radius of 100, and then scaled.
 view Label(circle: Size, x: F64, y: F64, radius: F64) {
-  <g transform="translate({x * scale} {y * scale}) scale({radius * scale / 100.0})">
+  <g class="label" transform="translate({x * scale} {y * scale}) scale({radius * scale / 100.0})">
     <text class="letter" y="-34">{letter(circle)}</text>
     <text class="bend" y="46">
       if play.game.label(circle) is some(bend) {

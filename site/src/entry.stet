@@ -4,6 +4,7 @@ import notices { Notice, Notices }
 import ./hint { HintButton }
 import ./notation { letter, signed }
 import ./play
+import ./zooming
 
 const max_length = 5
 
@@ -11,16 +12,22 @@ pub fn focus() {
   if not play.is_solved { Window.focus("bend") }
 }
 
+fn check() {
+  answered = play.selected
+  play.submit()
+  if play.selected != answered { zooming.follow_selection() }
+  focus()
+}
+
+fn go_to_next_blank(direction: Int) {
+  play.select_next_blank(direction: direction)
+  zooming.follow_selection()
+}
+
 pub view Entry() {
   live label = play.game.label(play.selected)
 
-  <form
-    class="entry"
-    on.submit={
-      play.submit()
-      focus()
-    }
-  >
+  <form class="entry" on.submit={check()}>
     <div class="answer">
       <span class="name" aria-hidden="true"><i>{letter(play.selected)}</i>" ="</span>
       <input
@@ -36,8 +43,8 @@ pub view Entry() {
         placeholder={play.game.puzzle.clues[play.selected].pattern()}
         value={if @label is some(bend) { signed(bend) } else { play.draft }}
         on.input={play.set_draft(value)}
-        on.keydown.down.prevent={play.select_next_blank()}
-        on.keydown.up.prevent={play.select_next_blank(direction: -1)}
+        on.keydown.down.prevent={go_to_next_blank(1)}
+        on.keydown.up.prevent={go_to_next_blank(-1)}
       />
       <button class="primary" disabled={not play.can_answer}>"Check"</button>
       <HintButton/>

@@ -94,7 +94,7 @@ fn drag(tab: BrowserTab, across: F64, down: F64) {
 }
 
 test "the drawing moves to show a label just when the keyboard goes to one that's out of sight" {
-  set_time_limit(4m)
+  set_time_limit(6m)
   (width, height) = each((1280, 800), (800, 600), (320, 640), (640, 360))
   times = each(1, 3)
   tab = open_blank_tab()
@@ -114,6 +114,10 @@ test "the drawing moves to show a label just when the keyboard goes to one that'
 
     tab.focus(start)
     if move == :drag {
+      // The whole drag has to be on the screen.
+      tab.hover(css("h1"))
+      frame = frame_of(tab)
+      tab.scroll_by(css("h1"), 0.0, frame.y + (frame.height - F64(height)) / 2.0)
       drag(tab, F64(rng.below(280) - 140), F64(rng.below(280) - 140))
       continue
     }
@@ -169,4 +173,16 @@ test "a solved puzzle, and the one after it, each begin with all of the drawing 
   zoom_in(tab, 2)
   tab.click("Next puzzle")
   expect drawing(tab) == whole
+}
+
+test "a label that's behind the zoom buttons is out of sight too" {
+  tab = open_tab("/?puzzle=30")
+  zoom_in(tab, 1)
+  (label, corner) = (tab.bounding_box(css("#circle-M > g")), tab.bounding_box("Show all"))
+  drag(tab, corner.x - label.x - label.width + 20.0, corner.y - label.y - label.height + 20.0)
+  expect_in_sight(tab, "#circle-M")
+  expect not in_plain_sight(tab, 800.0).has("M")
+  tab.focus(css("#circle-L"))
+  press(tab, "tab")
+  expect in_plain_sight(tab, 800.0).has("M")
 }
