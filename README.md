@@ -16,6 +16,8 @@ Choose a circle, type its bend and press Enter. ↑ and ↓ move between the bla
 - **Stars.** A wrong answer is turned down at once, and counts as a slip if it fit the clue. No slips and no hints earns a star. Starting over clears all three.
 - **Puzzles.** The book has 32, each from a different packing, in four chapters: one equation, last digits, two equations, and both together. `?puzzle=17` links to one. Progress is saved in the browser, and a link can take a puzzle to another.
 - **The shelf** has a numbered tile for each, which shows its true picture once it's solved.
+- **The focus** goes to the answer's field whenever a tile, "Fresh puzzle", "Next puzzle" or starting over leaves you in an unsolved puzzle. A dialog that's closed with nothing chosen gives it back to its button.
+- **While zoomed in,** the drawing moves to show the label that Tab, ↑, ↓ or a right answer goes to, at the same zoom. It does so only if some of that label is outside the frame, behind a zoom button or scrolled off the screen. A click or a hint doesn't move it.
 
 ## Fresh puzzles
 
@@ -43,10 +45,14 @@ An unsolved puzzle has a "Copy link to continue" button, which is disabled until
 
 - **Starting over gives the star back,** so a player can take every hint, start over and retype the answers.
 - **A link is a snapshot.** Slips and hints that come after it was copied don't travel, and slips made separately on two devices aren't added together.
+- **An old link brings its slips and hint back** after starting over.
 - **Some circles in a sketch land near their true sizes,** though its pose doesn't depend on the bends. Given the rim's bend, a ruler and the clues get about three of the book's blanks in ten, but never a whole puzzle of it.
 - **"Needs" means within steps of at most two equations.** Three equations at once finish puzzles 25 to 32 with no clue. A hint may take a short cut by last digits that the puzzle doesn't need, as puzzle 24's do.
 - **Half-typed answers and pins aren't saved.** A half-typed answer goes on choosing another circle, and pins go on a reload or another puzzle.
 - **An unreadable save is set aside without a notice.** One bad field hides every attempt, and play starts afresh. The next save moves the old text to the key `progress.unread`.
+- **The save's key is plain `progress`,** so the site shouldn't share an origin with another page that uses it.
+- **After the drawing is dragged, keys go to the drawing,** until a circle or the answer's field is chosen.
+- **A phone on its side has to scroll** between the drawing and the keypad.
 
 ## The rules that it keeps
 
@@ -100,6 +106,14 @@ What's proved holds for any puzzle. What's only tested was tried on the cases th
 - Proved: Nothing.
 - Only tested: All 3,996 have the sizes, packings and sets of bends that "Fresh puzzles" describes. They still match the digests in fresh.tests, and the page's JavaScript takes the same answers for them. No packing changes if its sketch is out by a billionth. An address opens the puzzle that it names.
 
+**A key that can be seen can be tapped, and an answer can be read before it's checked.**
+- Proved: Nothing.
+- Only tested: Nothing but a dialog or a tooltip lies over the keypad, the field, Check or Hint, however the page is scrolled. That's tried for the book's 32 on three phones, and for puzzle 1 on six screens with a hint, and with the notice that the browser won't save, which floats above the answer. The field has room for any five of the keypad's characters, and nothing scrolls sideways, at ten widths from 320 pixels up and font sizes of 16, 18 and 20.
+
+**The page works by keyboard, and in high contrast.**
+- Proved: Nothing.
+- Only tested: The focus and a zoomed drawing move as "How to play" says. The drawing is tried in puzzle 30, on four screens. With Chromium's forced colors, light and dark, the text outside the drawing has a contrast of at least 4.5, unless it's disabled, and the equation that's colored in the drawing stands out from the rest.
+
 **Where the proofs stop.** These gaps apply to all of the rules.
 - **The page.** That it gives the rules the right values, and draws what they answer, is only tested. The exceptions are the question before starting over, and what may write to storage.
 - **Whether a book puzzle counts as solved.** Its save is compared with a stored solution, and it's only tested that this is the right puzzle's. Its star, its tile, "Next puzzle" and what a link does to it all depend on that. For a fresh puzzle that has a blank, it's proved.
@@ -125,11 +139,13 @@ It's written in Stet, whose pages are experimental. It has been tried only in Ch
 | The mathematics | packing, clue, steps, soundness, puzzle, layout, gasket |
 | Choosing the puzzles | setter, book, fresh, catalog |
 | The rules of play, and their wording | game, verdict, working, notation, progress, link |
-| The page's state | play, unveiling |
+| The page's state | play, unveiling, zooming |
 | The views | app, board, picture, entry, equations, hint, sharing, finale, shelf, guide |
+
+A page test can't set the browser's font size or force its colors, so the scripts in test/ drive Chromium themselves. They find it as `chromium` on the PATH, or by CHROME or CHROME_PATH.
 
 Each of the book's puzzles is made from its seed when it's opened, so a change to the setter or to a seed can change the book, and a test then fails. To replace a puzzle on purpose, choose a packing that no fresh puzzle has, give it a new `save_key` below 1000 in book.stet, and update its line in golden/book.txt. Players then start it afresh, and their old attempt stays unused in the save. Puzzles 25 to 32 have been replaced once, because the first ones didn't need their clues.
 
 A fresh puzzle is grown from its seed in the same way, but finding one that needs just the right techniques can take thousands of tries. So the search in search.tests was run once, and site/src/fresh.txt lists the seeds and givens that it chose. Don't run it again to replace them, since players' links and saves depend on that list. Few packings can need last digits, so the second chapter draws on fewer than 50 and the fourth on 24, where the others have about 140.
 
-The page uses Stet's look, icons, dialogs, tooltips and extra/zoomable. It leaves out widgets/shortcuts, since its few keys belong to one text field, and widgets/toasts, since a reply should stay beside the answer or the button that it's about. Only right answers go in, so there's nothing for extra/undo to take back.
+The page uses Stet's look, icons, dialogs, tooltips, notices and extra/zoomable. It leaves out widgets/shortcuts, since its few keys belong to one text field, and widgets/toasts, since a reply should stay beside the answer or the button that it's about. Only right answers go in, so there's nothing for extra/undo to take back.
