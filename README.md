@@ -112,7 +112,7 @@ What's proved holds for any puzzle. What's only tested was tried on the cases th
 
 **The page works by keyboard, and in high contrast.**
 - Proved: Nothing.
-- Only tested: The focus and a zoomed drawing move as "How to play" says. The drawing is tried in puzzle 30, on four screens. With Chromium's forced colors, light and dark, the text outside the drawing has a contrast of at least 4.5, unless it's disabled, and the equation that's colored in the drawing stands out from the rest.
+- Only tested: The focus and a zoomed drawing move as "How to play" says. The drawing is tried in puzzle 30, on four screens. With Chromium's forced colors, light and dark, the text outside the drawing and the field has a contrast of at least 4.5, unless it's disabled, and the equation that's colored in the drawing stands out from the rest.
 
 **Where the proofs stop.** These gaps apply to all of the rules.
 - **The page.** That it gives the rules the right values, and draws what they answer, is only tested. The exceptions are the question before starting over, and what may write to storage.
