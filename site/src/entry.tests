@@ -107,3 +107,12 @@ test "on a phone, the page fits and the keypad can answer for the rim" {
   expect reply(tab) == "Yes, R is −15."
   expect not tab.overflows_horizontally(css("html"))
 }
+
+test "a slip's reply gives an equation's two sides only if the guess completes one" {
+  tab = open_tab("/?puzzle=2")
+  answer(tab, "D", "5")
+  expect reply(tab) == "D isn't 5."
+  answer(tab, "A", "3")
+  answer(tab, "D", "5")
+  expect reply(tab) == "D isn't 5. The pair would total 7, and twice the trio 8."
+}

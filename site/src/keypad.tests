@@ -77,3 +77,14 @@ test "on the smallest phone, the field shows all that's been tapped, and its but
     expect box.x >= 0.0 and box.x + box.width <= 320.0
   }
 }
+
+test "the keypad types five characters at most, and Delete takes back the last" {
+  tab = open_on_phone("/?puzzle=1", 390, 664)
+  for key in ["1", "2", "3", "4", "5", "6"] { tab.tap(key) }
+
+  expect tab.value("Bend of D") == "12345"
+  tab.tap("Delete")
+  expect tab.value("Bend of D") == "1234"
+  tab.tap("Check")
+  expect reply(tab) == "Look at the clue: D has 2 digits and ends in 0."
+}

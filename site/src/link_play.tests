@@ -100,3 +100,14 @@ test "a link opens when the browser won't save" {
   tab.visit(clean_link)
   expect labels(tab) == "−2 7 6 3 10 ? ?9" and notice(tab) == carried_on
 }
+
+test "an old link brings its slips and hint back after starting over, and a new slip isn't added" {
+  tab = open_tab(link_with_two_slips_and_a_hint)
+  start_over(tab)
+  answer(tab, "E", "8")
+  tab.visit(link_with_two_slips_and_a_hint)
+  for (name, bend) in [("E", "7"), ("F", "19")] { answer(tab, name, bend) }
+
+  expect tab.is_visible("Solved, with some help and 2 slips.")
+  expect tab.count(css(".score svg")) == 0
+}
