@@ -1,5 +1,6 @@
 import test_tabs { BrowserTab, css, open_tab, wait }
-import ./book { Chapter, PuzzleNumber, recipe_for }
+import ./book { PuzzleNumber, recipe_for }
+import ./chapter { Chapter }
 import ./edition { printed }
 import ./fresh { FreshNumber }
 import ./player { choose, open_on_phone }

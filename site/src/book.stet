@@ -1,4 +1,5 @@
-// The puzzles on offer. Each is cut from a different packing.
+// The book's puzzles. Each is cut from a different packing.
+import ./chapter { Chapter }
 import ./packing { Root }
 import ./setter { Challenge, Recipe }
 
@@ -7,15 +8,8 @@ const chapter_size = 8
 
 pub type PuzzleNumber = Int where 1 <= it <= puzzle_count
 
-pub table Chapter | title: Str      | advice: Str {
-  one_equation    | "One equation"  | "Look for an equation with just one blank."
-  last_digits     | "Last digits"   | "With two blanks, only one answer may fit both clues."
-  two_equations   | "Two equations" | "Combine two equations so that shared blanks drop out."
-  all_together    | "All together"  | "It takes linked equations and last digits to break in."
-}
-
-pub fn Chapter.puzzles(self) -> List<PuzzleNumber> {
-  List.filled_by(chapter_size, i => PuzzleNumber(Int(self) * chapter_size + i + 1))
+pub fn numbers_in(chapter: Chapter) -> List<PuzzleNumber> {
+  List.filled_by(chapter_size, i => PuzzleNumber(Int(chapter) * chapter_size + i + 1))
 }
 
 pub fn chapter_of(number: PuzzleNumber) -> Chapter { Chapter.all[(number - 1) / chapter_size] }

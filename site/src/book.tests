@@ -6,7 +6,7 @@ import ./setter { challenge_of, make_puzzle, sketch_pose }
 import ./solver { can_finish }
 
 test "the chapters hold every puzzle once, and no two puzzles share a packing" {
-  expect Chapter.all.flat_map(chapter => chapter.puzzles()).map(number => Int(number))
+  expect Chapter.all.flat_map(chapter => numbers_in(chapter)).map(number => Int(number))
     == List.filled_by(32, i => i + 1)
   roots = recipes.map(it => [it.root.outer, it.root.a, it.root.b, it.root.c].sorted())
   expect Set.of(roots).size == puzzle_count

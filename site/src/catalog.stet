@@ -1,12 +1,36 @@
 // Names any puzzle, whether it's in the book or fresh.
-import ./book { Chapter, PuzzleNumber }
-import ./fresh { FreshNumber }
+import ./book { PuzzleNumber, puzzle_count }
+import ./chapter { Chapter }
+import ./fresh { FreshNumber, fresh_count }
 import ./layout { Pose }
 import ./packing { Root }
 import ./puzzle { Puzzle }
 import ./setter { make_puzzle, sketch_pose }
 
 pub type PuzzleId = book(PuzzleNumber) | fresh(Chapter, FreshNumber)
+
+// The puzzles that are numbered together: the book's, or one chapter's fresh ones.
+pub type Series = book | fresh(Chapter)
+
+pub fn Series.size(self) -> Int {
+  if self is :book { puzzle_count } else { fresh_count }
+}
+
+pub fn Series.id(self, number: Int) -> PuzzleId {
+  require 1 <= number <= @size()
+
+  match self {
+    :book => :book(PuzzleNumber(number))
+    :fresh(chapter) => :fresh(chapter, FreshNumber(number))
+  }
+}
+
+pub fn PuzzleId.series(self) -> Series {
+  match self {
+    :book(_) => :book
+    :fresh(chapter, _) => :fresh(chapter)
+  }
+}
 
 pub fn PuzzleId.number(self) -> Int {
   match self {

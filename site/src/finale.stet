@@ -1,7 +1,7 @@
 // What's beside the drawing once a puzzle is solved.
 import icons { Icon }
-import ./catalog { PuzzleId }
 import ./gasket { modulus }
+import ./next_puzzle { next_unsolved }
 import ./notation { signed }
 import ./play
 import ./shelf { FreshButton }
@@ -18,25 +18,18 @@ pub view Finale() {
 }
 
 view Onward() {
-  match play.id {
-    :book(number) => if play.progress.next_unsolved(number) is some(next) {
-      <Next id={:book(next)}/>
-    } else {
-      <p class="score">"You've revealed every packing in the book."</p>
-      <FreshButton class="primary next" chapter={play.id.chapter()}/>
-    }
-    :fresh(chapter, number) => if play.progress.next_unsolved_fresh(chapter, number) is some(next) {
-      <Next id={:fresh(chapter, next)}/>
-    } else {
-      <p class="score">"You've solved every fresh puzzle in this chapter."</p>
-    }
-  }
-}
+  live next = next_unsolved(play.progress, play.id.series(), after: play.id.number())
 
-view Next(id: PuzzleId) {
-  <button class="primary next" on.click={play.go_to(id)}>
-    "Next puzzle"<Icon name={icons.arrow_right}/>
-  </button>
+  if @next is some(id) {
+    <button class="primary next" on.click={play.go_to(id)}>
+      "Next puzzle"<Icon name={icons.arrow_right}/>
+    </button>
+  } else if play.id is :book(_) {
+    <p class="score">"You've revealed every packing in the book."</p>
+    <FreshButton class="primary next" chapter={play.id.chapter()}/>
+  } else {
+    <p class="score">"You've solved every fresh puzzle in this chapter."</p>
+  }
 }
 
 view Score() {

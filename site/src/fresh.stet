@@ -2,7 +2,7 @@
 // tries, so fresh.txt lists the seeds and givens that do. Any change to what a seed grows would
 // change the puzzles that players have.
 import random
-import ./book { Chapter }
+import ./chapter { Chapter }
 import ./layout { Pose }
 import ./notation { letter }
 import ./packing { Packing, Root }

@@ -1,7 +1,7 @@
 // What the shelf shows of the fresh puzzles.
 import test_tabs { BrowserTab, css, open_tab }
-import ./book { Chapter }
 import ./catalog { book_ids, fresh_ids }
+import ./chapter { Chapter }
 import ./edition { printed }
 import ./fresh { FreshNumber }
 import ./player { answer, blanks_of, fill, heading, open_with_save, saved_as, solved }

@@ -1,4 +1,5 @@
-import ./book { Chapter, PuzzleNumber, puzzle_count, recipe_for }
+import ./book { PuzzleNumber, puzzle_count, recipe_for }
+import ./chapter { Chapter }
 import ./fresh { FreshNumber }
 import ./layout
 import ./setter { sketch_pose }

@@ -1,5 +1,5 @@
-import ./book { Chapter }
 import ./catalog { book_ids, fresh_ids }
+import ./chapter { Chapter }
 import ./player { blanks_of }
 
 fn answers_to(id: PuzzleId) -> List<Answer> {

@@ -3,6 +3,7 @@ import router
 import storage
 import ./catalog { PuzzleId }
 import ./link { read_attempt, write_attempt }
+import ./next_puzzle { next_unsolved }
 import ./notation { signed }
 import ./packing { Equation }
 import ./progress { Answer, Progress }
@@ -66,7 +67,7 @@ fn id_in_address() -> PuzzleId? {
 }
 
 fn id_to_open() -> PuzzleId {
-  id_in_address() else :book(@progress.next_unsolved(0) else 1)
+  id_in_address() else next_unsolved(@progress, :book) else :book(1)
 }
 
 fn address_of(puzzle_id: PuzzleId) -> Href {

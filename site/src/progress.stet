@@ -1,7 +1,8 @@
 // What's saved in the browser.
 import json { Json }
-import ./book { Chapter, PuzzleNumber, puzzle_count }
+import ./book { PuzzleNumber, puzzle_count }
 import ./catalog { PuzzleId }
+import ./chapter { Chapter }
 import ./fresh { FreshNumber, fresh_count }
 import ./game { Game }
 import ./puzzle { Puzzle }
@@ -236,51 +237,6 @@ pub fn Progress.forget(edit self, id: PuzzleId) {
   claim @attempt(id) == Attempt { answers: [], slips: 0, was_helped: false }
 
   _ = @attempts.swap_remove(id.save_key())
-}
-
-pub fn Progress.next_unsolved(self, after: Int) -> PuzzleNumber? {
-  require 0 <= after <= puzzle_count
-  claim match result {
-    some(number) => not @standing(:book(number)).is_solved
-    none => every number: PuzzleNumber { @standing(:book(number)).is_solved }
-  }
-
-  for number in after + 1..=puzzle_count {
-    if not @standing(:book(number)).is_solved { return number }
-  }
-
-  for number in 1..=after {
-    if not @standing(:book(number)).is_solved { return number }
-  }
-
-  none
-}
-
-// How many numbers lie between two, counting up and going round from the last to 1.
-spec fn between(after: Int, number: Int) -> Int {
-  if number > after { number - after - 1 } else { number + fresh_count - after - 1 }
-}
-
-// After 0, it's the chapter's lowest.
-pub fn Progress.next_unsolved_fresh(self, chapter: Chapter, after: Int) -> FreshNumber? {
-  require 0 <= after <= fresh_count
-  claim if result is some(next) { not @standing(:fresh(chapter, next)).is_solved }
-
-  // No unsolved puzzle is passed over.
-  claim every number: FreshNumber {
-    @standing(:fresh(chapter, number)).is_solved
-      or (result is some(next) and between(after, next) <= between(after, number))
-  }
-
-  for number in after + 1..=fresh_count {
-    if not @standing(:fresh(chapter, number)).is_solved { return number }
-  }
-
-  for number in 1..=after {
-    if not @standing(:fresh(chapter, number)).is_solved { return number }
-  }
-
-  none
 }
 
 pub fn Progress.fresh_standings(self, chapter: Chapter) -> List<Standing> {

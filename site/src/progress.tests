@@ -1,33 +1,7 @@
 import ./fresh { fresh_numbers }
 
-fn solve(edit progress: Progress, id: PuzzleId) {
+pub fn solve(edit progress: Progress, id: PuzzleId) {
   for circle, bend in id.puzzle().packing.bends { progress.record(id, circle, :right(bend)) }
-}
-
-test "the next puzzle is the next that's unsolved, wrapping round, until there are none" {
-  var progress = Progress {}
-  for number in 1..=32 {
-    if number != 5 and number != 32 { solve(edit progress, :book(number)) }
-  }
-
-  expect progress.next_unsolved(0) == 5 and progress.next_unsolved(5) == 32
-  expect progress.next_unsolved(32) == 5
-  solve(edit progress, :book(5))
-  solve(edit progress, :book(32))
-  expect progress.next_unsolved(7) is none
-}
-
-test "the next fresh puzzle is the chapter's next that's unsolved, going round from 999 to 1" {
-  var progress = Progress {}
-  for number in [1, 2, 4, 998, 999] {
-    solve(edit progress, :fresh(:last_digits, FreshNumber(number)))
-  }
-
-  for (after, next) in [(0, 3), (1, 3), (3, 5), (996, 997), (997, 3), (999, 3)] {
-    expect progress.next_unsolved_fresh(:last_digits, after) == next
-  }
-
-  expect progress.next_unsolved_fresh(:one_equation, 999) == 1 and progress.next_unsolved(0) == 1
 }
 
 test "the star doesn't come back after more slips than can be counted" {

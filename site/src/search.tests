@@ -2,7 +2,8 @@
 // once, which took a few minutes from a test under `stet test --optimized`. Its choices are now
 // players' puzzles, and fresh.tests checks them without its help.
 import random
-import ./book { Chapter, puzzle_count }
+import ./book { puzzle_count }
+import ./chapter { Chapter }
 import ./clue { Clue }
 import ./fresh { fresh_count }
 import ./layout { clearance, touch }

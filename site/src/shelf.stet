@@ -1,10 +1,12 @@
 // The list of puzzles, where each one that's solved shows its true picture.
 import icons { Icon }
 import widgets/dialog
-import ./book { Chapter, puzzle_count }
+import ./book { puzzle_count }
 import ./catalog { PuzzleId }
+import ./chapter { Chapter }
 import ./gasket { Gasket }
 import ./layout
+import ./next_puzzle { next_unsolved }
 import ./packing { Packing }
 import ./picture { Picture }
 import ./play
@@ -14,7 +16,8 @@ const thumbnail_fineness = 40
 
 pub view Shelf(on.open, on.close) {
   live solved = Chapter.all.sum(
-    chapter => chapter.puzzles().count(number => play.progress.standing(:book(number)).is_solved)
+    chapter => book.numbers_in(chapter)
+      .count(number => play.progress.standing(:book(number)).is_solved)
   )
 
   <dialog.Dialog class="shelf" aria-label="All the puzzles" on.close={on.close()}>
@@ -29,7 +32,7 @@ pub view Shelf(on.open, on.close) {
         <h3 id="chapter-{chapter.name}">{chapter.title}</h3>
         <p class="muted">{chapter.advice}</p>
         <div class="tiles">
-          for number in chapter.puzzles() { <Tile id={:book(number)} on.open={on.open()}/> }
+          for number in book.numbers_in(chapter) { <Tile id={:book(number)} on.open={on.open()}/> }
         </div>
         <FreshPuzzles chapter={chapter} on.open={on.open()}/>
       </section>
@@ -58,10 +61,10 @@ view FreshPuzzles(chapter: Chapter, on.open) {
 }
 
 pub view FreshButton(chapter: Chapter, on.open, ...button) {
-  live lowest = play.progress.next_unsolved_fresh(chapter, 0)
+  live lowest = next_unsolved(play.progress, :fresh(chapter))
 
   fn open() {
-    play.go_to(:fresh(chapter, @lowest else return))
+    play.go_to(@lowest else return)
     on.open()
   }
 

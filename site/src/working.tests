@@ -1,5 +1,6 @@
 import random
-import ./book { Chapter, PuzzleNumber, puzzle_count, recipe_for }
+import ./book { PuzzleNumber, puzzle_count, recipe_for }
+import ./chapter { Chapter }
 import ./fresh { FreshNumber, fresh_numbers, puzzle_for }
 import ./puzzle { Puzzle }
 import ./setter { make_puzzle }
