@@ -1,10 +1,12 @@
 import test_tabs { BrowserTab, css, open_tab, wait }
-import ./book { PuzzleNumber, recipe_for }
+import ./catalog { book_ids }
 import ./chapter { Chapter }
 import ./edition { printed }
 import ./fresh { FreshNumber }
+import ./layout { Pose }
+import ./packing { Equation }
 import ./player { choose, open_on_phone }
-import ./setter { make_puzzle, sketch_pose }
+import ./setter { sketch_pose }
 
 with test_tabs
 
@@ -29,26 +31,33 @@ test "the circles that are colored as a trio are drawn touching each other and t
   }
 }
 
+// The drawing is that sketch, and no blank's bend is shown or spoken.
+fn expect_sketch(tab: BrowserTab, equations: [Equation], sketch: Pose, is_given: [Bool]) {
+  for circle, disc in layout.place(equations, sketch) {
+    shape = drawn(tab, letter(circle))
+    for i, part in [disc.x, disc.y, 1.0 / disc.bend] { expect shape[i].is_near(480.0 * part, 1e-6) }
+
+    spoken = tab.attribute(css("#circle-{letter(circle)}"), "aria-label") else panic("no label")
+    expect spoken.contains(" is ") == is_given[circle]
+  }
+
+  expect tab.texts(css(".board .bend")).map(label => not label.has('?')) == is_given
+  expect tab.count(css(".term.blank")) > 0 and tab.value(css("#bend")) == ""
+}
+
 test "every puzzle is drawn as its sketch, and no blank's bend is shown or spoken" {
   set_time_limit(2m)
   tab = open_tab("/")
-  for number in 1..=32 {
-    tab.visit("/?puzzle={number}")
-    recipe = recipe_for(number)
-    sketch = layout.place(make_puzzle(recipe).packing.equations, sketch_pose(recipe.seed))
-    labels = printed(number).labels.split(' ').list()
-    for circle, disc in sketch {
-      shape = drawn(tab, letter(circle))
-      for i, part in [disc.x, disc.y, 1.0 / disc.bend] {
-        expect shape[i].is_near(480.0 * part, 1e-6)
-      }
-
-      spoken = tab.attribute(css("#circle-{letter(circle)}"), "aria-label") else panic("no label")
-      expect spoken.contains(" is ") == not labels[circle].has('?')
-    }
-
+  for id in book_ids() {
+    tab.visit("/?puzzle={id.number()}")
+    labels = printed(id.number()).labels.split(' ').list()
+    expect_sketch(
+      tab,
+      id.puzzle().packing.equations,
+      id.sketch(),
+      labels.map(it => not it.has('?')),
+    )
     expect tab.texts(css(".term:not(.blank)")).all(term => labels.has(term))
-    expect tab.count(css(".term.blank")) > 0 and tab.value(css("#bend")) == ""
   }
 }
 
@@ -57,12 +66,7 @@ test "a fresh puzzle is drawn as its sketch, with only clues in its blanks" {
   tab = open_tab("/?fresh={place + 1}-{number}")
   outline = fresh.outline_for(Chapter.all[place], number)
   sketch = sketch_pose(fresh.seed_for(Chapter.all[place], number))
-  for circle, disc in layout.place(outline.packing.equations, sketch) {
-    shape = drawn(tab, letter(circle))
-    for i, part in [disc.x, disc.y, 1.0 / disc.bend] { expect shape[i].is_near(480.0 * part, 1e-6) }
-  }
-
-  expect tab.texts(css(".board .bend")).map(label => not label.has('?')) == outline.is_given
+  expect_sketch(tab, outline.packing.equations, sketch, outline.is_given)
 }
 
 test "a screen reader hears a given's bend, and only the clue of a blank" {

@@ -1,9 +1,10 @@
+import ./catalog { PuzzleId, book_ids }
 import ./edition { Printed, printed }
 import ./layout { Pose }
 import ./notation { letter, signed }
 import ./packing { Packing }
-import ./setter { challenge_of, make_puzzle, sketch_pose }
-import ./solver { can_finish }
+import ./setter { challenge_of }
+import ./solver { expect_to_need_just }
 
 test "the chapters hold every puzzle once, and no two puzzles share a packing" {
   expect Chapter.all.flat_map(chapter => numbers_in(chapter)).map(number => Int(number))
@@ -13,8 +14,8 @@ test "the chapters hold every puzzle once, and no two puzzles share a packing" {
 }
 
 fn as_set(number: PuzzleNumber) -> Printed {
-  puzzle = make_puzzle(recipe_for(number))
-  pose = sketch_pose(recipe_for(number).seed)
+  id = PuzzleId.book(number)
+  (puzzle, pose) = (id.puzzle(), id.sketch())
   bends = puzzle.packing.bends.map(bend => signed(bend))
   labels = List.filled_by(puzzle.size(), circle => {
     if puzzle.is_given[circle] { bends[circle] } else { puzzle.clues[circle].pattern() }
@@ -40,7 +41,7 @@ test "every puzzle is still the one that players have" {
 
 test "each puzzle is as large and as hard as its recipe and its chapter say" {
   number = PuzzleNumber(each(1..=puzzle_count))
-  puzzle = make_puzzle(recipe_for(number))
+  puzzle = PuzzleId.book(number).puzzle()
   needed = challenge_of(puzzle.route)
   expect puzzle.size() == recipe_for(number).circles
   expect needed == recipe_for(number).challenge
@@ -51,12 +52,8 @@ test "each puzzle is as large and as hard as its recipe and its chapter say" {
 }
 
 test "a player needs each technique that the chapter names, and no other" {
-  number = PuzzleNumber(each(1..=puzzle_count))
-  (puzzle, chapter) = (make_puzzle(recipe_for(number)), chapter_of(number))
-  expect can_finish(puzzle, []) == (chapter is :one_equation)
-  expect can_finish(puzzle, [:clues]) == (chapter is :one_equation | :last_digits)
-  expect can_finish(puzzle, [:links]) == (chapter is :one_equation | :two_equations)
-  expect can_finish(puzzle, [:clues, :links])
+  id = book_ids()[each(0..32)]
+  expect_to_need_just(id.chapter(), id.puzzle())
 }
 
 pub fn expect_legible_and_not_to_scale(packing: Packing, pose: Pose) {
@@ -69,6 +66,6 @@ pub fn expect_legible_and_not_to_scale(packing: Packing, pose: Pose) {
 }
 
 test "each sketch is legible and well packed, and is clearly not to scale" {
-  chosen = recipes[each(0..puzzle_count)]
-  expect_legible_and_not_to_scale(make_puzzle(chosen).packing, sketch_pose(chosen.seed))
+  id = book_ids()[each(0..32)]
+  expect_legible_and_not_to_scale(id.puzzle().packing, id.sketch())
 }

@@ -3,7 +3,7 @@ import sha256
 import ./book { PuzzleNumber, puzzle_count, recipe_for }
 import ./layout
 import ./setter { challenge_of }
-import ./solver { can_finish }
+import ./solver { expect_to_need_just }
 
 pub fn fresh_numbers() -> List<FreshNumber> { List.filled_by(999, i => FreshNumber(i + 1)) }
 
@@ -99,10 +99,7 @@ test "each needs every technique that its chapter names, and no other" {
   chapter = Chapter.all[each(0..4)]
   for number in fresh_numbers() {
     puzzle = puzzle_for(chapter, number)
-    expect can_finish(puzzle, []) == (chapter is :one_equation)
-    expect can_finish(puzzle, [:clues]) == (chapter is :one_equation | :last_digits)
-    expect can_finish(puzzle, [:links]) == (chapter is :one_equation | :two_equations)
-    expect can_finish(puzzle, [:clues, :links])
+    expect_to_need_just(chapter, puzzle)
 
     hinted = challenge_of(puzzle.route)
     expect (hinted.digit_steps > 0) == (chapter is :last_digits | :all_together)

@@ -1,11 +1,10 @@
-import ./book { recipe_for }
-import ./setter { make_puzzle }
+import ./catalog { PuzzleId }
 
 // The givens are -2, 7, 6 and 3, and the blanks are 10, 7 and 19.
-fn first_game() -> Game { Game(make_puzzle(recipe_for(1))) }
+fn first_game() -> Game { Game(PuzzleId.book(1).puzzle()) }
 
 // Circle 1 is a blank, and it's in every equation.
-fn second_game() -> Game { Game(make_puzzle(recipe_for(2))) }
+fn second_game() -> Game { Game(PuzzleId.book(2).puzzle()) }
 
 test "only the right bend fills a circle" {
   var game = first_game()

@@ -1,4 +1,4 @@
-import ./book { PuzzleNumber, puzzle_count, recipe_for }
+import ./catalog { book_ids }
 import ./chapter { Chapter }
 import ./fresh { FreshNumber }
 import ./layout
@@ -24,7 +24,7 @@ fn every_remainder(root_bends: [Int]) -> List<Int> {
 }
 
 test "the remainders that are listed are all that ever turn up" {
-  packing = Packing(recipe_for(PuzzleNumber(each(1..=puzzle_count))).root)
+  packing = Packing(book_ids()[each(0..32)].root())
   remainders = Gasket(packing, full_fineness).remainders
   expect remainders == every_remainder(packing.bends)
   expect remainders.size is 6 | 8

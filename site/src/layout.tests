@@ -1,7 +1,6 @@
-import ./book { PuzzleNumber, puzzle_count, recipe_for }
+import ./catalog { book_ids }
 import ./gasket { Gasket, full_fineness }
 import ./packing { Packing, Root }
-import ./setter { make_puzzle, sketch_pose }
 
 const tolerance = 1e-9
 
@@ -82,9 +81,9 @@ pub fn expect_to_relax(packing: Packing, sketch: Pose) {
 
 test "every puzzle stays packed as it relaxes, with its gaps filled, and ends at its true sizes" {
   set_time_limit(2m)
-  recipe = recipe_for(PuzzleNumber(each(1..=puzzle_count)))
-  packing = Gasket(make_puzzle(recipe).packing, full_fineness).packing
-  expect_to_relax(packing, sketch_pose(recipe.seed))
+  id = book_ids()[each(0..32)]
+  packing = Gasket(id.puzzle().packing, full_fineness).packing
+  expect_to_relax(packing, id.sketch())
 }
 
 // Reads the equations off a drawing, as a player would: any touching trio that two others touch.
@@ -117,6 +116,6 @@ pub fn expect_only_its_equations(equations: [Equation], sketch: Pose) {
 }
 
 test "every sketch shows exactly its listed equations, and no circles that only seem to touch" {
-  recipe = recipe_for(PuzzleNumber(each(1..=puzzle_count)))
-  expect_only_its_equations(make_puzzle(recipe).packing.equations, sketch_pose(recipe.seed))
+  id = book_ids()[each(0..32)]
+  expect_only_its_equations(id.puzzle().packing.equations, id.sketch())
 }

@@ -1,10 +1,19 @@
 // A slow, plain player, who shares none of the reasoning in steps.stet. It may do more than a hint
 // does, so a puzzle that it can't finish without a technique really needs that technique.
+import ./chapter { Chapter }
 import ./packing { Equation }
 import ./puzzle { Puzzle }
 
 // What the player may use besides an equation with one blank.
 pub type Technique = clues | links
+
+// The puzzle needs each technique that the chapter names, and no other.
+pub fn expect_to_need_just(chapter: Chapter, puzzle: Puzzle) {
+  expect can_finish(puzzle, []) == (chapter is :one_equation)
+  expect can_finish(puzzle, [:clues]) == (chapter is :one_equation | :last_digits)
+  expect can_finish(puzzle, [:links]) == (chapter is :one_equation | :two_equations)
+  expect can_finish(puzzle, [:clues, :links])
+}
 
 pub fn can_finish(puzzle: Puzzle, techniques: [Technique]) -> Bool {
   rows = puzzle.packing.equations.map(equation => row_of(equation, puzzle.size()))

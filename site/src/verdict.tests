@@ -1,5 +1,4 @@
-import ./book { PuzzleNumber, puzzle_count, recipe_for }
-import ./setter { make_puzzle }
+import ./catalog { book_ids }
 
 test read_number {
   " 10 "                 => 10
@@ -22,7 +21,7 @@ test "a bend that the page writes is read back as itself" (bend: i32) {
 }
 
 test "every blank in the book takes its bend, and counts its clue's other numbers as slips" {
-  game = Game(make_puzzle(recipe_for(PuzzleNumber(each(1..=puzzle_count)))))
+  game = Game(book_ids()[each(0..32)].puzzle())
   for circle, bend in game.puzzle.packing.bends {
     if game.is_known[circle] { continue }
     expect judge(game, circle, signed(bend)) == :right(bend)

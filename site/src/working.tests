@@ -1,9 +1,8 @@
 import random
-import ./book { PuzzleNumber, puzzle_count, recipe_for }
+import ./catalog { PuzzleId, book_ids, fresh_ids }
 import ./chapter { Chapter }
-import ./fresh { FreshNumber, fresh_numbers, puzzle_for }
+import ./fresh { FreshNumber }
 import ./puzzle { Puzzle }
-import ./setter { make_puzzle }
 
 fn circle_named(name: u8) -> Int {
   "RABCDEFGHJKLMNPQ".bytes.find(name) else panic("not a circle")
@@ -130,15 +129,14 @@ fn check_hints_after_guesses(puzzle: Puzzle, seed: Int) {
 }
 
 test "every line of every hint is true, even after lucky guesses out of order" {
-  number = PuzzleNumber(each(1..=puzzle_count))
-  check_hints_after_guesses(make_puzzle(recipe_for(number)), number)
+  id = book_ids()[each(0..32)]
+  check_hints_after_guesses(id.puzzle(), id.number())
 }
 
 test "every fresh puzzle's hints are true and lead to its end, even after lucky guesses" {
   set_time_limit(3m)
-  chapter = Chapter.all[each(0..4)]
-  for number in fresh_numbers() {
-    check_hints_after_guesses(puzzle_for(chapter, number), number)
+  for id in fresh_ids(Chapter.all[each(0..4)]) {
+    check_hints_after_guesses(id.puzzle(), id.number())
   }
 }
 
@@ -159,16 +157,16 @@ fn check_every_position(start: Game) {
 
 test "every hint is true, whichever blanks have been filled" {
   set_time_limit(2m)
-  check_every_position(Game(make_puzzle(recipe_for(PuzzleNumber(each(1..=puzzle_count))))))
+  check_every_position(Game(book_ids()[each(0..32)].puzzle()))
 }
 
 test "a fresh puzzle's hints are true in every position" (chapter: Chapter, number: FreshNumber) {
   set_time_limit(3m)
-  check_every_position(Game(puzzle_for(chapter, number)))
+  check_every_position(Game(PuzzleId.fresh(chapter, number).puzzle()))
 }
 
 test "a last-digit hint says what to try" {
-  game = Game(make_puzzle(recipe_for(10)))
+  game = Game(PuzzleId.book(10).puzzle())
   step = game.next_step(0) else panic("the puzzle isn't solved")
   expect work_out(step, game) == [
     Passage { words: "Put the blanks on one side.", lines: ["R + B = 9"] },
