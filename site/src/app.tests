@@ -1,6 +1,7 @@
 import test_tabs { css, open_blank_tab, open_tab, wait }
 import ./edition { printed }
-import ./player { answer, labels }
+import ./helpers/player { answer, hint_buttons, open_on_phone }
+import ./helpers/screen { labels }
 
 with test_tabs
 
@@ -32,14 +33,11 @@ test "reading the guide leaves a half-typed answer alone" {
 }
 
 test "on a phone, a hint isn't hidden by the keypad, and the ending isn't scrolled away" {
-  tab = open_blank_tab()
-  tab.add_touch_screen()
-  tab.resize(360, 740)
-  tab.visit("/")
+  tab = open_on_phone("/", 360, 740)
   answer(tab, "D", "10")
   answer(tab, "E", "7")
   expect tab.bounding_box(css("h1")).y >= 0.0
-  for button in ["Hint", "Show the working", "Show the answer"] {
+  for button in hint_buttons {
     tab.tap(button)
     wait(1s)
     hint = tab.bounding_box(css(".hint"))

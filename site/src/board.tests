@@ -1,11 +1,11 @@
 import test_tabs { BrowserTab, css, open_tab, wait }
-import ./catalog { book_ids }
 import ./chapter { Chapter }
 import ./edition { printed }
 import ./fresh { FreshNumber }
+import ./helpers/player { choose, open_on_phone }
+import ./helpers/puzzles { book_ids }
 import ./layout { Pose }
 import ./packing { Equation }
-import ./player { choose, open_on_phone }
 import ./setter { sketch_pose }
 
 with test_tabs

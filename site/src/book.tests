@@ -1,8 +1,8 @@
-import ./catalog { PuzzleId, book_ids }
+import ./catalog { PuzzleId }
 import ./edition { Printed, printed }
-import ./layout { Pose }
+import ./helpers/geometry { expect_legible_and_not_to_scale }
+import ./helpers/puzzles { book_ids }
 import ./notation { letter, signed }
-import ./packing { Packing }
 import ./setter { challenge_of }
 import ./solver { expect_to_need_just }
 
@@ -54,15 +54,6 @@ test "each puzzle is as large and as hard as its recipe and its chapter say" {
 test "a player needs each technique that the chapter names, and no other" {
   id = book_ids()[each(0..32)]
   expect_to_need_just(id.chapter(), id.puzzle())
-}
-
-pub fn expect_legible_and_not_to_scale(packing: Packing, pose: Pose) {
-  sketch = layout.place(packing.equations, pose)
-  truth = layout.place(packing.equations, layout.true_pose(packing.bends, 0.0))
-  expect sketch.all(disc => disc.radius() >= 0.066)
-  expect packing.gaps.all(gap => layout.across(gap.trio, gap.twin, sketch).radius() <= 0.15)
-  scales = List.filled_by(sketch.size, circle => truth[circle].radius() / sketch[circle].radius())
-  expect scales.any(scale => (scale - 1.0).abs() > 0.1)
 }
 
 test "each sketch is legible and well packed, and is clearly not to scale" {

@@ -1,10 +1,4 @@
-import ./fresh { fresh_numbers }
-
-pub fn book_ids() -> List<PuzzleId> { List.filled_by(32, i => PuzzleId.book(PuzzleNumber(i + 1))) }
-
-pub fn fresh_ids(chapter: Chapter) -> List<PuzzleId> {
-  fresh_numbers().map(number => PuzzleId.fresh(chapter, number))
-}
+import ./helpers/puzzles { book_ids, fresh_ids }
 
 test read_fresh {
   "1-1"                    => some(:fresh(:one_equation, 1))

@@ -23,3 +23,5 @@ pub fn printed(number: Int) -> Printed {
 pub fn Printed.true_bends(self) -> List<Int> {
   @bends.replace("−", "-").split(' ').list().map(word => word.to_int() else panic("a bad bend"))
 }
+
+pub fn Printed.key(self) -> Int { @save_key.to_int() else panic("a bad key") }

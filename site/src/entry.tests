@@ -1,5 +1,7 @@
-import test_tabs { css, open_blank_tab, open_tab }
-import ./player { answer, choose, labels, reply, start_over }
+import test_tabs { css, open_tab }
+import ./helpers/player { answer, choose, open_on_phone, start_over }
+import ./helpers/saves { saved_as, store_save }
+import ./helpers/screen { labels, reply }
 
 with test_tabs
 
@@ -77,8 +79,7 @@ test "a refusal goes when another tab fills its circle" {
 
 test "a damaged save can't put a wrong number in a circle" {
   tab = open_tab("/")
-  answers = `[{"circle":4,"bend":20},{"circle":77,"bend":1},{"circle":5,"bend":7}]`
-  tab.store(:local, "progress", `{"attempts":[[1,{"answers":` + answers + "}]]}")
+  store_save(tab, [saved_as(1, [(4, 20), (77, 1), (5, 7)], fields: "")])
   tab.reload()
   expect labels(tab) == "−2 7 6 3 ?0 7 ?9"
 }
@@ -94,10 +95,7 @@ test "the puzzle can be played when the browser won't save" {
 }
 
 test "on a phone, the page fits and the keypad can answer for the rim" {
-  tab = open_blank_tab()
-  tab.add_touch_screen()
-  tab.resize(360, 740)
-  tab.visit("/?puzzle=32")
+  tab = open_on_phone("/?puzzle=32", 360, 740)
   tab.tap(css("#circle-R .disc"))
   for key in ["1", "5", "Check"] { tab.tap(key) }
 

@@ -1,5 +1,6 @@
 import test_tabs { open_tab }
-import ./player { answer, choose, listed, traced }
+import ./helpers/player { answer, choose }
+import ./helpers/screen { listed, traced }
 
 with test_tabs
 

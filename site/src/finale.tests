@@ -1,26 +1,13 @@
-import test_tabs { BrowserTab, css, open_blank_tab, open_tab, wait }
+import test_tabs { css, open_blank_tab, open_tab, wait }
 import ./edition { printed }
-import ./player { answer, solve_first_puzzle }
+import ./helpers/player { answer, solve_first_puzzle }
+import ./helpers/saves { saved_as, store_save }
+import ./helpers/screen { measure, radius, sketched_radii, solved_radii }
 
 with test_tabs
 
-fn measure(tab: BrowserTab, selector: Str, attribute: Str) -> F64 {
-  tab.attribute(css(selector), attribute)?.to_float() else panic("that isn't a number")
-}
-
-fn radius(tab: BrowserTab, selector: Str) -> F64 { measure(tab, selector, "r") }
-
-// The radii of the first puzzle's circles, from A to F, once it's solved.
-fn solved_radii(tab: BrowserTab) -> List<Text> {
-  List.filled_by(6, i => radius(tab, ".board .bead:nth-of-type({i + 1}) circle").to_fixed(1))
-}
-
-fn sketched_radii(tab: BrowserTab) -> List<Text> {
-  ["A", "B", "C", "D", "E", "F"].map(name => radius(tab, "#circle-{name} .disc").to_fixed(1))
-}
-
 // The rim's bend is -2 and its radius is 480, so these are 960 divided by 7, 6, 3, 10, 7 and 19.
-const true_radii: List<Text> = ["137.1", "160.0", "320.0", "96.0", "137.1", "50.5"]
+const true_radii: List<Text> = ["137.143", "160.000", "320.000", "96.000", "137.143", "50.526"]
 
 test "the sketch holds still until the last answer, and then relaxes to true sizes" {
   tab = open_tab("/")
@@ -31,9 +18,9 @@ test "the sketch holds still until the last answer, and then relaxes to true siz
   wait(6s)
   expect sketched_radii(tab) == sketch
   answer(tab, "F", "19")
-  expect solved_radii(tab) == sketch
+  expect solved_radii(tab, 6) == sketch
   wait(6s)
-  expect solved_radii(tab) == true_radii
+  expect solved_radii(tab, 6) == true_radii
   bends = tab.texts(css(".bead text")).filter_map(text => text.to_int()).sorted()
   expect bends[..12] == [3, 6, 7, 7, 10, 10, 15, 15, 19, 19, 22, 22]
 }
@@ -44,9 +31,8 @@ test "every solved puzzle ends up drawn at its true sizes, on the board and on t
   tab.set_frame_rate(1)
   for number in 1..=32 {
     bends = printed(number).true_bends()
-    answers = List.filled_by(bends.size, i => `{"circle":` + "{i}" + `,"bend":` + "{bends[i]}}")
-    attempt = `{"answers":[` + answers.join(",") + "]}"
-    tab.store(:local, "progress", `{"attempts":` + "[[{printed(number).save_key},{attempt}]]}")
+    answers = List.filled_by(bends.size, circle => (Int(circle), bends[circle]))
+    store_save(tab, [saved_as(printed(number).key(), answers, fields: "")])
     tab.visit("/?puzzle={number}")
     wait(4s)
     sizes = bends.map(bend => 480.0 * F64(-bends[0]) / F64(bend))
@@ -70,7 +56,7 @@ test "the slider takes over from the animation, and can go back to the sketch" {
   wait(1s)
   tab.type("How true to scale", "0")
   wait(5s)
-  expect solved_radii(tab) == sketch
+  expect solved_radii(tab, 6) == sketch
 }
 
 test "with reduced motion, the true picture comes at once, with its colors and its sums" {
@@ -78,7 +64,7 @@ test "with reduced motion, the true picture comes at once, with its colors and i
   tab.set_reduced_motion(true)
   tab.visit("/")
   solve_first_puzzle(tab)
-  expect solved_radii(tab) == true_radii
+  expect solved_radii(tab, 6) == true_radii
   expect tab.is_visible("Solved, with no hints and no slips.")
   expect tab.texts(css(".remainders li")) == ["3", "6", "7", "10", "15", "18", "19", "22"]
   sevens = tab.texts(css(".bead .tone-2 + text")).filter_map(text => text.to_int())

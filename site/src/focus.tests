@@ -1,15 +1,15 @@
 import test_tabs { BrowserTab, css, open_tab, wait }
 import ./catalog { PuzzleId }
-import ./player {
-  answer, blanks_of, open_on_phone, open_with_save, reply, saved_as, solved, start_over,
-}
+import ./helpers/player { answer, open_on_phone, start_over }
+import ./helpers/puzzles { blanks_of }
+import ./helpers/saves { open_with_save, saved_as, solved }
+import ./helpers/screen { reply }
 
 with test_tabs
 
 const first_fresh = "[aria-describedby=chapter-one_equation]"
 
-// Types wherever the focus is.
-fn enter(tab: BrowserTab, typed: Str) {
+fn type_at_the_focus(tab: BrowserTab, typed: Str) {
   for key in typed.chars { tab.press("{key}") }
 
   tab.press("enter")
@@ -19,11 +19,11 @@ test "an answer can be typed as soon as a puzzle is picked on the shelf" {
   tab = open_tab("/?puzzle=1")
   tab.click("Puzzles")
   tab.click("Puzzle 2")
-  enter(tab, "3")
+  type_at_the_focus(tab, "3")
   expect reply(tab) == "Yes, A is 3." and tab.count(css("dialog")) == 0
   tab.click("Puzzles")
   tab.click(css(first_fresh))
-  enter(tab, "78")
+  type_at_the_focus(tab, "78")
   expect reply(tab) == "Yes, B is 78."
   tab.click("Puzzles")
   tab.press("escape")
@@ -34,7 +34,7 @@ test "an answer can be typed as soon as a puzzle is started over" {
   tab = open_tab("/?puzzle=1")
   answer(tab, "D", "10")
   start_over(tab)
-  enter(tab, "10")
+  type_at_the_focus(tab, "10")
   expect reply(tab) == "Yes, D is 10." and tab.is_visible("2 to find")
 }
 

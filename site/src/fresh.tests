@@ -1,11 +1,12 @@
 import codec
 import sha256
 import ./book { PuzzleNumber, puzzle_count, recipe_for }
-import ./layout
+import ./helpers/geometry {
+  expect_legible_and_not_to_scale, expect_only_its_equations, expect_to_relax,
+}
+import ./helpers/puzzles { fresh_numbers }
 import ./setter { challenge_of }
 import ./solver { expect_to_need_just }
-
-pub fn fresh_numbers() -> List<FreshNumber> { List.filled_by(999, i => FreshNumber(i + 1)) }
 
 pub fn all_roots() -> List<Root> {
   roots.map(it => Root { outer: i16(it[0]), a: i16(it[1]), b: i16(it[2]), c: i16(it[3]) })
@@ -140,8 +141,8 @@ test "each sketch keeps the book's rules, and stays packed as it relaxes to its 
   for number in fresh_numbers() {
     (packing, sketch) =
       (outline_for(chapter, number).packing, sketch_pose(seed_for(chapter, number)))
-    book.expect_legible_and_not_to_scale(packing, sketch)
-    layout.expect_only_its_equations(packing.equations, sketch)
-    layout.expect_to_relax(packing, sketch)
+    expect_legible_and_not_to_scale(packing, sketch)
+    expect_only_its_equations(packing.equations, sketch)
+    expect_to_relax(packing, sketch)
   }
 }

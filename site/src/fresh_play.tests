@@ -1,21 +1,11 @@
 // Playing a fresh puzzle in the page.
-import test_tabs { BrowserTab, css, open_tab, wait }
-import ./catalog { book_ids, fresh_ids }
-import ./player { answer, heading, labels, open_with_save, saved_as, solved }
+import test_tabs { css, open_tab, wait }
+import ./helpers/player { answer, hint_buttons, take_whole_hint }
+import ./helpers/puzzles { blanks_of, book_ids, fresh_ids }
+import ./helpers/saves { open_with_save, saved_as, solved }
+import ./helpers/screen { heading, labels, sketched_radii, solved_radii }
 
 with test_tabs
-
-fn radii(tab: BrowserTab, selectors: [Text]) -> List<Text> {
-  selectors.filter_map(it => tab.attribute(css(it), "r")?.to_float()).map(it => it.to_fixed(3))
-}
-
-fn sketched_radii(tab: BrowserTab) -> List<Text> {
-  radii(tab, tab.texts(css(".board .letter"))[1..].map(name => "#circle-{name} .disc"))
-}
-
-fn solved_radii(tab: BrowserTab, count: Size) -> List<Text> {
-  radii(tab, List.filled_by(count, i => ".board .bead:nth-of-type({i + 1}) circle"))
-}
 
 test "a fresh puzzle is the same in two browsers, and its hints lead to its true sizes" {
   (tab, other) = (open_tab("/?fresh=2-5"), open_tab("/?fresh=2-5", browser: "phone"))
@@ -32,7 +22,8 @@ test "a fresh puzzle is the same in two browsers, and its hints lead to its true
 
   tab.set_frame_rate(1)
   for _ in 0..9 {
-    for button in ["Hint", "Show the working", "Show the answer", "Check"] { tab.click(button) }
+    take_whole_hint(tab)
+    tab.click("Check")
   }
 
   expect tab.is_visible("Solved, with some help and no slips.")
@@ -58,8 +49,7 @@ test "starting a fresh puzzle over clears it in every tab, and leaves other puzz
   expect labels(tab) == "−33 58 78 91 ??4 ??4 115 ??7 ??6"
 
   second = open_tab("/?fresh=1-1")
-  for button in ["Hint", "Show the working", "Show the answer"] { second.click(button) }
-
+  take_whole_hint(second)
   expect second.value(css("#bend")) == "214"
   tab.click("Start over")
   expect tab.is_visible("Start fresh puzzle 1 over?")
@@ -90,7 +80,7 @@ test "a real book puzzle wins the address, and one that names no real puzzle ope
 }
 
 test "a save with one wrong number leaves that circle blank, and the puzzle unsolved" {
-  blanks = player.blanks_of(:fresh(:two_equations, 417))
+  blanks = blanks_of(:fresh(:two_equations, 417))
   expect blanks[0] == (1, 68)
   tab = open_with_save("/?fresh=3-417", [saved_as(3417, [(1, 78)] + blanks[1..])])
   expect labels(tab) == "−16 ?8 69 21 80 221 77 480 96 237 101 245"
@@ -135,7 +125,7 @@ test "a fresh puzzle's heading, equations and working fit a small phone" {
   tab = open_tab("/?fresh={each("3-1", "4-999")}")
   tab.resize(320, 640)
   while tab.is_visible("Check") {
-    for button in ["Hint", "Show the working", "Show the answer", "Check"] {
+    for button in hint_buttons + ["Check"] {
       expect not tab.overflows_horizontally(css("html"))
       tab.click(button)
     }

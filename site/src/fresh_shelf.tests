@@ -1,10 +1,12 @@
 // What the shelf shows of the fresh puzzles.
 import test_tabs { BrowserTab, css, open_tab }
-import ./catalog { book_ids, fresh_ids }
 import ./chapter { Chapter }
 import ./edition { printed }
 import ./fresh { FreshNumber }
-import ./player { answer, blanks_of, fill, heading, open_with_save, saved_as, solved }
+import ./helpers/player { answer, fill, start_over }
+import ./helpers/puzzles { blanks_of, book_ids, fresh_ids }
+import ./helpers/saves { open_with_save, saved_as, solved }
+import ./helpers/screen { heading }
 
 with test_tabs
 
@@ -72,15 +74,12 @@ test "a slip or a hint alone doesn't start a fresh puzzle, and starting over tak
   expect other.count(css(".fresh .tile")) == 0
   answer(tab, "B", "78")
   expect other.texts(css(".fresh .tile")) == ["1"]
-  player.start_over(tab)
+  start_over(tab)
   expect other.count(css(".fresh .tile")) == 0
 }
 
 test "a save from before there were fresh puzzles keeps all its stars" {
-  attempts = List.filled_by(32, i => {
-    saved_as(printed(i + 1).save_key.to_int() else panic("a bad key"), blanks_of(book_ids()[i]))
-  })
-
+  attempts = List.filled_by(32, i => saved_as(printed(i + 1).key(), blanks_of(book_ids()[i])))
   tab = open_with_save("/", attempts)
   tab.click("Puzzles")
   expect tab.is_visible("32 of 32 packings revealed") and tab.count(css(".star")) == 32

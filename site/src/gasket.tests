@@ -1,7 +1,7 @@
-import ./catalog { book_ids }
 import ./chapter { Chapter }
 import ./fresh { FreshNumber }
-import ./layout
+import ./helpers/geometry { expect_to_relax }
+import ./helpers/puzzles { book_ids }
 import ./setter { sketch_pose }
 
 // Follows the rule of sums on remainders alone, which reaches all those of the endless packing.
@@ -42,5 +42,5 @@ test "the listed remainders are all that turn up in any packing that a fresh puz
 test "a fresh puzzle stays packed with its gaps filled" (chapter: Chapter, number: FreshNumber) {
   set_time_limit(2m)
   packing = Gasket(fresh.outline_for(chapter, number).packing, full_fineness).packing
-  layout.expect_to_relax(packing, sketch_pose(fresh.seed_for(chapter, number)))
+  expect_to_relax(packing, sketch_pose(fresh.seed_for(chapter, number)))
 }

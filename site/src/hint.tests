@@ -1,7 +1,8 @@
 import test_tabs { css, open_tab }
 import ./edition { printed }
-import ./player { answer, choose, labels, listed, start_over, traced }
-import ./working { evaluate }
+import ./helpers/arithmetic { evaluate }
+import ./helpers/player { answer, choose, hint_buttons, start_over, take_whole_hint }
+import ./helpers/screen { labels, listed, traced }
 
 with test_tabs
 
@@ -48,8 +49,7 @@ test "a hint goes when another tab starts over, so it can't help toward a star" 
 
 test "the answer that a hint typed in goes too when another tab starts over" {
   (first, second) = (open_tab("/"), open_tab("/"))
-  for button in ["Hint", "Show the working", "Show the answer"] { first.click(button) }
-
+  take_whole_hint(first)
   expect first.value("Bend of D") == "10"
   start_over(second)
   expect first.value("Bend of D") == ""
@@ -104,7 +104,7 @@ test "hints alone lead through the whole book, by the steps that each chapter na
 
       uses_links = uses_links or is_linked
       uses_clues = uses_clues or title.contains("clues settle it")
-      for button in ["Show the working", "Show the answer", "Check"] { tab.click(button) }
+      for button in hint_buttons[1..] + ["Check"] { tab.click(button) }
     }
 
     // Puzzle 24 doesn't need its clues, but they offer a short cut after its first linked step.

@@ -1,5 +1,6 @@
 import test_tabs { BrowserTab, css, open_tab }
-import ./player { answer, open_on_phone, reply }
+import ./helpers/player { answer, open_on_phone }
+import ./helpers/screen { reply }
 
 with test_tabs
 

@@ -1,6 +1,5 @@
-import ./catalog { book_ids, fresh_ids }
 import ./chapter { Chapter }
-import ./player { blanks_of }
+import ./helpers/puzzles { blanks_of, book_ids, fresh_ids }
 
 fn answers_to(id: PuzzleId) -> List<Answer> {
   blanks_of(id).map(((circle, bend)) => Answer { circle, bend })

@@ -1,6 +1,7 @@
 // Opening a link that carries a puzzle on.
 import test_tabs { css, open_tab }
-import ./player { answer, heading, labels, notice, solve_first_puzzle, start_over }
+import ./helpers/player { answer, choose, solve_first_puzzle, start_over }
+import ./helpers/screen { heading, labels, notice }
 
 with test_tabs
 
@@ -87,7 +88,7 @@ test "an old link doesn't undo a solved puzzle, or take its star" {
 
 test "another tab takes a link's answers, and keeps what's being typed in it" {
   first = open_tab("/?puzzle=1")
-  player.choose(first, "F")
+  choose(first, "F")
   first.type("Bend of F", "1")
   second = open_tab(clean_link)
   expect labels(first) == "−2 7 6 3 10 ? ?9" and first.value("Bend of F") == "1"

@@ -1,6 +1,7 @@
 // Going from one puzzle to another.
 import test_tabs { BrowserTab, open_tab }
-import ./player { choose, listed }
+import ./helpers/player { choose }
+import ./helpers/screen { listed }
 
 with test_tabs
 

@@ -1,26 +1,26 @@
 import test_tabs { open_tab }
 import ./fresh { FreshNumber }
-import ./player { answer }
-import ./progress { solve }
+import ./helpers/player { answer }
+import ./helpers/puzzles { record_solution }
 
 test "the next puzzle is the next that's unsolved, wrapping round, until there are none" {
   var progress = Progress()
   for number in 1..=32 {
-    if number != 5 and number != 32 { solve(edit progress, :book(number)) }
+    if number != 5 and number != 32 { record_solution(edit progress, :book(number)) }
   }
 
   expect next_unsolved(progress, :book) == some(:book(5))
   expect next_unsolved(progress, :book, after: 5) == some(:book(32))
   expect next_unsolved(progress, :book, after: 32) == some(:book(5))
-  solve(edit progress, :book(5))
-  solve(edit progress, :book(32))
+  record_solution(edit progress, :book(5))
+  record_solution(edit progress, :book(32))
   expect next_unsolved(progress, :book, after: 7) is none
 }
 
 test "the next fresh puzzle is the chapter's next that's unsolved, going round from 999 to 1" {
   var progress = Progress()
   for number in [1, 2, 4, 998, 999] {
-    solve(edit progress, :fresh(:last_digits, FreshNumber(number)))
+    record_solution(edit progress, :fresh(:last_digits, FreshNumber(number)))
   }
 
   for (after, next) in [(0, 3), (1, 3), (3, 5), (996, 997), (997, 3), (999, 3)] {

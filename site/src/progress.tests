@@ -1,14 +1,10 @@
-import ./fresh { fresh_numbers }
-
-pub fn solve(edit progress: Progress, id: PuzzleId) {
-  for circle, bend in id.puzzle().packing.bends { progress.record(id, circle, :right(bend)) }
-}
+import ./helpers/puzzles { fresh_numbers, record_solution }
 
 test "the star doesn't come back after more slips than can be counted" {
   var progress = Progress {}
   for _ in 0..65536 { progress.record(:book(1), 4, :wrong(20)) }
-  solve(edit progress, :book(1))
-  solve(edit progress, :book(2))
+  record_solution(edit progress, :book(1))
+  record_solution(edit progress, :book(2))
   expect progress.standing(:book(1)) == :solved and progress.standing(:book(2)) == :starred
 }
 

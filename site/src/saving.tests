@@ -1,6 +1,7 @@
 // What the page saves, and what it makes of a save that's old or damaged.
 import test_tabs { css, open_blank_tab }
-import ./player { answer, heading, notice, reply }
+import ./helpers/player { answer }
+import ./helpers/screen { heading, notice, reply }
 
 with test_tabs
 

@@ -6,7 +6,8 @@ import ./book { puzzle_count }
 import ./chapter { Chapter }
 import ./clue { Clue }
 import ./fresh { fresh_count }
-import ./layout { clearance, touch }
+import ./helpers/geometry { clearance, touch }
+import ./layout
 import ./notation { letter }
 import ./packing { Packing }
 import ./puzzle { Puzzle }

@@ -1,6 +1,8 @@
 // Copying a link, and opening it in a second browser.
-import test_tabs { BrowserTab, css, open_blank_tab, open_tab, wait }
-import ./player { answer, blanks_of, fill, heading, labels, notice, start_over }
+import test_tabs { BrowserTab, css, open_tab, wait }
+import ./helpers/player { answer, choose, fill, open_on_phone, start_over }
+import ./helpers/puzzles { blanks_of }
+import ./helpers/screen { heading, labels, notice }
 
 with test_tabs
 
@@ -54,7 +56,7 @@ test "a fresh puzzle travels without its pins or typing, adds no step for Back, 
   phone = open_tab("/?fresh=1-1")
   for (name, bend) in [("B", "78"), ("E", "154")] { answer(phone, name, bend) }
 
-  player.choose(phone, "D")
+  choose(phone, "D")
   phone.click(css(".line:last-child .pin"))
   phone.type("Bend of D", "21")
   expect phone.count(css(".pin[aria-pressed=true]")) == 1
@@ -144,15 +146,12 @@ test "the address takes the focus, even where a press leaves it in the answer's 
 test "on a small phone, the button and the address fit, clear of the keypad"
     with Copier = RefusingClipboard {} {
   set_time_limit(2m)
-  tab = open_blank_tab()
-  tab.add_touch_screen()
-  tab.resize(320, 640)
   (address, blanks) = each(
     ("/?puzzle=1", blanks_of(:book(1))[..1]),
     ("/?fresh=4-407", blanks_of(:fresh(:all_together, 407))[..11]),
   )
 
-  tab.visit(address)
+  tab = open_on_phone(address, 320, 640)
   fill(tab, blanks)
   tab.tap(button)
   wait(1s)

@@ -1,6 +1,8 @@
 import test_tabs { css, open_tab }
 import ./edition { printed }
-import ./player { answer, choose, labels, listed, solve_first_puzzle }
+import ./helpers/player { answer, choose, solve_first_puzzle }
+import ./helpers/saves { saved_as, store_save }
+import ./helpers/screen { labels, listed }
 
 with test_tabs
 
@@ -26,8 +28,7 @@ test "the list shows what's solved and started, and only a solved puzzle has a p
 test "a save that only says it's solved gets no picture and no star" {
   (bend, tile) = each((20, "Puzzle 1"), (10, "Puzzle 1, started"))
   tab = open_tab("/")
-  answers = `[{"circle":4,"bend":` + "{bend}}]"
-  tab.store(:local, "progress", `{"attempts":[[1,{"answers":` + answers + `,"is_solved":true}]]}`)
+  store_save(tab, [saved_as(1, [(4, bend)], fields: `,"is_solved":true`)])
   tab.visit("/")
   expect tab.texts(css("h2")) == ["Puzzle 1 One equation"]
   tab.click("Puzzles")
@@ -37,9 +38,8 @@ test "a save that only says it's solved gets no picture and no star" {
 
 test "an older save with every answer is solved, whatever it says" {
   tab = open_tab("/")
-  answers = `[{"circle":4,"bend":10},{"circle":6,"bend":19},{"circle":5,"bend":7}]`
-  rest = `,"slips":0,"was_helped":false,"is_solved":` + each("true", "false")
-  tab.store(:local, "progress", `{"attempts":[[1,{"answers":` + answers + rest + "}]]}")
+  fields = `,"slips":0,"was_helped":false,"is_solved":` + each("true", "false")
+  store_save(tab, [saved_as(1, [(4, 10), (6, 19), (5, 7)], fields: fields)])
   tab.visit("/")
   expect tab.texts(css("h2")) == ["Puzzle 2 One equation"]
   tab.click("Puzzles")
@@ -48,8 +48,8 @@ test "an older save with every answer is solved, whatever it says" {
 
 test "a puzzle that was replaced doesn't inherit the old one's answers, slips or hints" {
   tab = open_tab("/?puzzle=25")
-  attempt = `{"answers":[{"circle":0,"bend":-11}],"slips":2,"was_helped":true,"is_solved":true}`
-  tab.store(:local, "progress", `{"attempts":[[25,` + attempt + "]]}")
+  fields = `,"slips":2,"was_helped":true,"is_solved":true`
+  store_save(tab, [saved_as(25, [(0, -11)], fields: fields)])
   tab.reload()
   expect labels(tab) == printed(25).labels and tab.is_disabled("Start over")
 }

@@ -1,5 +1,5 @@
 import test_tabs { css, open_tab }
-import ./player { answer, solve_first_puzzle, start_over }
+import ./helpers/player { answer, solve_first_puzzle, start_over }
 
 with test_tabs
 

@@ -1,4 +1,4 @@
-import ./catalog { book_ids }
+import ./helpers/puzzles { book_ids }
 
 test read_number {
   " 10 "                 => 10

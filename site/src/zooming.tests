@@ -1,7 +1,8 @@
 import random
 import test_tabs { BoundingBox, BrowserTab, css, open_blank_tab, open_tab, wait }
+import ./helpers/puzzles { blanks_of }
+import ./helpers/saves { open_with_save, saved_as }
 import ./notation { letter }
-import ./player { blanks_of, open_with_save, saved_as }
 
 with test_tabs
 

@@ -1,5 +1,6 @@
 import test_tabs { BrowserTab, css, open_tab, wait }
-import ./player
+import ./helpers/player { start_over, take_whole_hint }
+import ./helpers/screen { reply }
 
 with test_tabs
 
@@ -35,31 +36,29 @@ fn can_make(move: Move, tab: BrowserTab) -> Bool {
   }
 }
 
-fn enter(tab: BrowserTab, typed: Str) {
+fn check_answer(tab: BrowserTab, typed: Str) {
   tab.type(css("#bend"), typed)
   tab.click("Check")
 }
 
 fn make(move: Move, tab: BrowserTab) {
   match move {
-    :answer_rightly => enter(tab, guesses(tab.name_of(css("#bend"))).0)
-    :slip => enter(tab, guesses(tab.name_of(css("#bend"))).1)
-    :mistype => enter(tab, "x")
+    :answer_rightly => check_answer(tab, guesses(tab.name_of(css("#bend"))).0)
+    :slip => check_answer(tab, guesses(tab.name_of(css("#bend"))).1)
+    :mistype => check_answer(tab, "x")
     :half_type => tab.type(css("#bend"), "1")
     :next_blank => tab.press_in(css("#bend"), "down")
     :pin => tab.click(css(".line:last-child .pin"))
     :take_hint => tab.click("Hint")
-    :take_whole_hint => {
-      for button in ["Hint", "Show the working", "Show the answer"] { tab.click(button) }
-    }
-    :start_over => player.start_over(tab)
+    :take_whole_hint => take_whole_hint(tab)
+    :start_over => start_over(tab)
   }
 }
 
 // What's been typed, the reply to it, and the hint.
 fn work_in(tab: BrowserTab) -> List<Text>? {
   if not is_on_a_blank(tab) { return none }
-  [tab.value(css("#bend")), player.reply(tab), tab.texts(css(".hint")).join("")]
+  [tab.value(css("#bend")), reply(tab), tab.texts(css(".hint")).join("")]
 }
 
 // Starting over leaves both tabs as new, and no other move disturbs a tab's work on a blank.
@@ -82,7 +81,7 @@ fn play_in_two_tabs(turns: [(Bool, Move)]) {
       expect work_in(other) == work
     } else {
       // A circle that's filled is right, so nothing may say that it's wrong.
-      expect other.count(css("[aria-invalid=true]")) == 0 and player.reply(other) == ""
+      expect other.count(css("[aria-invalid=true]")) == 0 and reply(other) == ""
     }
   }
 }
