@@ -1,6 +1,5 @@
 import test_tabs { css, open_tab }
-import ./helpers/player { answer, choose, open_on_phone, start_over }
-import ./helpers/saves { saved_as, store_save }
+import ./helpers/player { answer, choose }
 import ./helpers/screen { labels, reply }
 
 with test_tabs
@@ -51,59 +50,6 @@ test "the keyboard alone can choose a circle, move between blanks and answer" {
   for key in ["up", "up", "down", "1", "0", "enter"] { tab.press(key) }
 
   expect labels(tab) == "−2 7 6 3 10 ? ?9"
-}
-
-test "answers outlast a reload, and two tabs share theirs" {
-  (first, second) = (open_tab("/"), open_tab("/"))
-  second.type("Bend of D", "2")
-  answer(first, "D", "10")
-  expect second.value("Bend of D") == "10" and second.is_disabled("Check")
-  answer(second, "F", "19")
-  first.reload()
-  expect labels(first) == "−2 7 6 3 10 ? 19" and first.is_visible("Bend of E")
-}
-
-test "a reply doesn't go on giving a bend away once another tab starts over" {
-  (first, second) = (open_tab("/"), open_tab("/"))
-  answer(first, "D", "10")
-  start_over(second)
-  expect reply(first) == ""
-}
-
-test "a refusal goes when another tab fills its circle" {
-  (first, second) = (open_tab("/"), open_tab("/"))
-  answer(first, "D", "-10")
-  answer(second, "D", "10")
-  expect first.value("Bend of D") == "10" and reply(first) == ""
-}
-
-test "a damaged save can't put a wrong number in a circle" {
-  tab = open_tab("/")
-  store_save(tab, [saved_as(1, [(4, 20), (77, 1), (5, 7)], fields: "")])
-  tab.reload()
-  expect labels(tab) == "−2 7 6 3 ?0 7 ?9"
-}
-
-test "the puzzle can be played when the browser won't save" {
-  tab = open_tab("/")
-  tab.set_storage_full(true)
-  answer(tab, "D", "10")
-  answer(tab, "E", "7")
-  expect labels(tab) == "−2 7 6 3 10 7 ?9"
-  tab.click("Hint")
-  expect tab.count(css(".hint")) == 1
-}
-
-test "on a phone, the page fits and the keypad can answer for the rim" {
-  tab = open_on_phone("/?puzzle=32", 360, 740)
-  tab.tap(css("#circle-R .disc"))
-  for key in ["1", "5", "Check"] { tab.tap(key) }
-
-  expect reply(tab) == "The rim encloses the others, so its bend is negative."
-  for key in ["−", "Delete", "Delete", "Delete", "Delete", "−", "1", "5", "Check"] { tab.tap(key) }
-
-  expect reply(tab) == "Yes, R is −15."
-  expect not tab.overflows_horizontally(css("html"))
 }
 
 test "a slip's reply gives an equation's two sides only if the guess completes one" {

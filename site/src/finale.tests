@@ -83,16 +83,6 @@ test "a wrong answer is one slip however often it's pressed, and a typing error 
   expect tab.is_visible("Solved, with some help and 1 slip.")
 }
 
-test "a slip in one tab costs the star in another, and a typing error doesn't" {
-  (typed, stars) = each(("20", 0), ("21", 1), ("-10", 1), ("ten", 1))
-  (first, second) = (open_tab("/"), open_tab("/"))
-  answer(second, "D", typed)
-  solve_first_puzzle(first)
-  for tab in [first, second] {
-    expect tab.count(css(".score")) == 1 and tab.count(css(".score svg")) == stars
-  }
-}
-
 test "in the true picture, the puzzle's circles still touch the rim, under their own labels" {
   tab = open_tab("/")
   tab.set_frame_rate(4)

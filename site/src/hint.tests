@@ -1,7 +1,7 @@
 import test_tabs { css, open_tab }
 import ./edition { printed }
 import ./helpers/arithmetic { evaluate }
-import ./helpers/player { answer, choose, hint_buttons, start_over, take_whole_hint }
+import ./helpers/player { choose, hint_buttons }
 import ./helpers/screen { labels, listed, traced }
 
 with test_tabs
@@ -29,30 +29,6 @@ test "a hint that's asked for on a given moves to a blank, and closes on moving 
   expect tab.is_focused("Bend of D") and tab.count(css(".hint")) == 1
   if each(true, false) { choose(tab, "E") } else { tab.click("Close the hint") }
   expect tab.count(css(".hint")) == 0
-}
-
-test "a hint goes when another tab fills its circle, and doesn't give the next one away" {
-  (first, second) = (open_tab("/"), open_tab("/"))
-  first.click("Hint")
-  first.click("Show the working")
-  answer(second, "D", "10")
-  expect first.count(css(".hint")) == 0 and not first.is_disabled("Hint")
-}
-
-test "a hint goes when another tab starts over, so it can't help toward a star" {
-  (first, second) = (open_tab("/"), open_tab("/"))
-  first.click("Hint")
-  expect first.count(css(".hint")) == 1
-  start_over(second)
-  expect first.count(css(".hint")) == 0 and not first.is_disabled("Hint")
-}
-
-test "the answer that a hint typed in goes too when another tab starts over" {
-  (first, second) = (open_tab("/"), open_tab("/"))
-  take_whole_hint(first)
-  expect first.value("Bend of D") == "10"
-  start_over(second)
-  expect first.value("Bend of D") == ""
 }
 
 test "a hint shows both of two linked equations, and traces either" {

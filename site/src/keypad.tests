@@ -1,10 +1,8 @@
-import test_tabs { BrowserTab, css, open_tab }
-import ./helpers/player { answer, open_on_phone }
+import test_tabs { BrowserTab, css }
+import ./helpers/player { open_on_phone }
 import ./helpers/screen { reply }
 
 with test_tabs
-
-const cannot_save = "Your changes couldn't be saved on this device."
 
 // Touches the middle of each key. A step scrolls to reach a key that's covered or off the screen,
 // so this also checks that the page hasn't moved.
@@ -44,24 +42,9 @@ test "the keypad still works while the page says that it can't save" {
   tab.set_storage_full(true)
   tab.type("Bend of D", "10")
   tab.press("enter")
-  expect tab.is_visible(cannot_save)
+  expect tab.is_visible("Your changes couldn't be saved on this device.")
   touch(tab, ["7", "Check"])
   expect reply(tab) == "Yes, E is 7."
-}
-
-test "dismissing that notice goes back to the answer" {
-  tab = open_tab("/?puzzle=1")
-  tab.set_storage_full(true)
-  answer(tab, "D", "10")
-  tab.click("Dismiss")
-  expect not tab.is_visible(cannot_save) and tab.is_focused("Bend of E")
-}
-
-test "the page also says that it can't save a puzzle's last answer" {
-  tab = open_tab("/?puzzle=1&with=0-0-2-7-6-3-10-7-0")
-  tab.set_storage_full(true)
-  answer(tab, "F", "19")
-  expect tab.is_visible(cannot_save) and tab.is_visible("Next puzzle")
 }
 
 test "on the smallest phone, the field shows all that's been tapped, and its buttons fit" {
@@ -88,4 +71,16 @@ test "the keypad types five characters at most, and Delete takes back the last" 
   expect tab.value("Bend of D") == "1234"
   tab.tap("Check")
   expect reply(tab) == "Look at the clue: D has 2 digits and ends in 0."
+}
+
+test "on a phone, the page fits and the keypad can answer for the rim" {
+  tab = open_on_phone("/?puzzle=32", 360, 740)
+  tab.tap(css("#circle-R .disc"))
+  for key in ["1", "5", "Check"] { tab.tap(key) }
+
+  expect reply(tab) == "The rim encloses the others, so its bend is negative."
+  for key in ["−", "Delete", "Delete", "Delete", "Delete", "−", "1", "5", "Check"] { tab.tap(key) }
+
+  expect reply(tab) == "Yes, R is −15."
+  expect not tab.overflows_horizontally(css("html"))
 }

@@ -1,7 +1,8 @@
-import test_tabs { open_tab }
+import test_tabs { css, open_tab }
 import ./fresh { FreshNumber }
 import ./helpers/player { answer }
-import ./helpers/puzzles { record_solution }
+import ./helpers/puzzles { book_ids, fresh_ids, record_solution }
+import ./helpers/saves { open_with_save, solved }
 
 test "the next puzzle is the next that's unsolved, wrapping round, until there are none" {
   var progress = Progress()
@@ -42,4 +43,36 @@ test "\"Next puzzle\" goes on past an earlier unsolved one, which the plain addr
   expect tab.address() == "/?puzzle=3"
   tab.visit("/")
   expect tab.address() == "/?puzzle=1"
+}
+
+test "a finished book offers the lowest unsolved fresh puzzle of the chapter on show"
+    with test_tabs {
+  (done, expected) = each((0, "/?fresh=3-1"), (2, "/?fresh=3-3"))
+  tab = open_with_save("/?puzzle=20", solved(book_ids() + fresh_ids(:two_equations)[..done]))
+  expect tab.is_visible("You've revealed every packing in the book.")
+  expect not tab.is_visible("Next puzzle")
+  tab.click("Fresh puzzle")
+  expect tab.address() == expected
+}
+
+test "an unfinished book leads on to its own puzzles" with test_tabs {
+  tab = open_with_save("/?puzzle=20", solved(book_ids()[1..]))
+  expect not tab.is_visible("Fresh puzzle")
+  tab.click("Next puzzle")
+  expect tab.address() == "/?puzzle=1"
+}
+
+test "when a chapter has no fresh puzzle left, the page says so, and its buttons are disabled"
+    with test_tabs {
+  set_time_limit(2m)
+  tab = open_with_save("/?fresh=2-40", solved(book_ids() + fresh_ids(:last_digits)))
+  expect tab.is_visible("You've solved every fresh puzzle in this chapter.")
+  expect not tab.is_visible("Next puzzle")
+  tab.visit("/?puzzle=9")
+  expect tab.is_disabled("Fresh puzzle")
+  tab.click("Puzzles")
+  for place in 1..=4 {
+    expect tab.is_disabled(css(".shelf section:nth-of-type({place}) .fresh .row button"))
+      == (place == 2)
+  }
 }

@@ -1,5 +1,6 @@
+// How a tab keeps up with what's done in another.
 import test_tabs { BrowserTab, css, open_tab, wait }
-import ./helpers/player { start_over, take_whole_hint }
+import ./helpers/player { answer, solve_first_puzzle, start_over, take_whole_hint }
 import ./helpers/screen { reply }
 
 with test_tabs
@@ -101,4 +102,52 @@ test "a tab plays on after another has solved the puzzle and started it over" {
     (false, :answer_rightly),
     (false, :start_over),
   ])
+}
+
+test "a reply doesn't go on giving a bend away once another tab starts over" {
+  (first, second) = (open_tab("/"), open_tab("/"))
+  answer(first, "D", "10")
+  start_over(second)
+  expect reply(first) == ""
+}
+
+test "a refusal goes when another tab fills its circle" {
+  (first, second) = (open_tab("/"), open_tab("/"))
+  answer(first, "D", "-10")
+  answer(second, "D", "10")
+  expect first.value("Bend of D") == "10" and reply(first) == ""
+}
+
+test "a hint goes when another tab fills its circle, and doesn't give the next one away" {
+  (first, second) = (open_tab("/"), open_tab("/"))
+  first.click("Hint")
+  first.click("Show the working")
+  answer(second, "D", "10")
+  expect first.count(css(".hint")) == 0 and not first.is_disabled("Hint")
+}
+
+test "a hint goes when another tab starts over, so it can't help toward a star" {
+  (first, second) = (open_tab("/"), open_tab("/"))
+  first.click("Hint")
+  expect first.count(css(".hint")) == 1
+  start_over(second)
+  expect first.count(css(".hint")) == 0 and not first.is_disabled("Hint")
+}
+
+test "the answer that a hint typed in goes too when another tab starts over" {
+  (first, second) = (open_tab("/"), open_tab("/"))
+  take_whole_hint(first)
+  expect first.value("Bend of D") == "10"
+  start_over(second)
+  expect first.value("Bend of D") == ""
+}
+
+test "a slip in one tab costs the star in another, and a typing error doesn't" {
+  (typed, stars) = each(("20", 0), ("21", 1), ("-10", 1), ("ten", 1))
+  (first, second) = (open_tab("/"), open_tab("/"))
+  answer(second, "D", typed)
+  solve_first_puzzle(first)
+  for tab in [first, second] {
+    expect tab.count(css(".score")) == 1 and tab.count(css(".score svg")) == stars
+  }
 }

@@ -1,8 +1,9 @@
-import test_tabs { css, open_tab }
-import ./edition { printed }
-import ./helpers/player { answer, choose, solve_first_puzzle }
-import ./helpers/saves { saved_as, store_save }
-import ./helpers/screen { labels, listed }
+import test_tabs { BrowserTab, css, open_tab }
+import ./fresh { FreshNumber }
+import ./helpers/player { answer, fill, solve_first_puzzle, start_over }
+import ./helpers/puzzles { blanks_of, book_ids, fresh_ids }
+import ./helpers/saves { open_with_save, saved_as, solved }
+import ./helpers/screen { heading }
 
 with test_tabs
 
@@ -25,69 +26,99 @@ test "the list shows what's solved and started, and only a solved puzzle has a p
   expect radius?.round() == 320.0
 }
 
-test "a save that only says it's solved gets no picture and no star" {
-  (bend, tile) = each((20, "Puzzle 1"), (10, "Puzzle 1, started"))
-  tab = open_tab("/")
-  store_save(tab, [saved_as(1, [(4, bend)], fields: `,"is_solved":true`)])
-  tab.visit("/")
-  expect tab.texts(css("h2")) == ["Puzzle 1 One equation"]
+fn in_chapter(place: Int, selector: Str) -> Text {
+  css(".shelf section:nth-of-type({place}) .fresh {selector}")
+}
+
+fn solve(tab: BrowserTab, place: Int, number: Int) {
+  tab.visit("/?fresh={place}-{number}")
+  fill(tab, blanks_of(:fresh(Chapter.all[place - 1], FreshNumber(number))))
+}
+
+test "a chapter counts its fresh puzzles apart from the book's, and gives them tiles" {
+  set_time_limit(2m)
+  tab = open_with_save("/?fresh=1-4", [])
+  (circle, bend) = blanks_of(:fresh(:one_equation, 4)).last() else panic("it has blanks")
+  fill(tab, [(circle, bend + 10)])
+  for number in [4, 1, 2] { solve(tab, 1, number) }
+
+  tab.visit("/?fresh=1-7")
+  fill(tab, blanks_of(:fresh(:one_equation, 7))[..1])
   tab.click("Puzzles")
-  expect tab.is_visible("0 of 32 packings revealed") and tab.is_visible(tile)
-  expect tab.count(css(".thumbnail")) == 0 and tab.count(css(".star")) == 0
-}
+  expect tab.is_visible("0 of 32 packings revealed")
+  expect tab.texts(css(".tally")) == ["3 fresh solved, 2 with a star"]
+  expect tab.texts(in_chapter(1, ".tile")) == ["1", "2", "4", "7"]
+  expect tab.texts(css(".tile:has(.thumbnail)")) == ["1", "2", "4"]
+  expect tab.texts(css(".tile:has(.star)")) == ["1", "2"]
+  expect tab.texts(css(".tile[aria-current=true]")) == ["7"]
+  expect tab.is_visible("Fresh puzzle 4, solved") and tab.is_visible("Fresh puzzle 7, started")
 
-test "an older save with every answer is solved, whatever it says" {
-  tab = open_tab("/")
-  fields = `,"slips":0,"was_helped":false,"is_solved":` + each("true", "false")
-  store_save(tab, [saved_as(1, [(4, 10), (6, 19), (5, 7)], fields: fields)])
-  tab.visit("/")
-  expect tab.texts(css("h2")) == ["Puzzle 2 One equation"]
+  // In the first, circle A has a bend of 58 in a rim of -33.
+  drawn = tab.attribute(in_chapter(1, ".tile:first-child .bead:first-of-type circle"), "r")
+  expect drawn?.to_float()?.is_near(480.0 * 33.0 / 58.0, 1e-6) == true
+
+  tab.click(in_chapter(1, ".row button"))
+  expect heading(tab) == "Fresh puzzle 3 One equation" and tab.count(css("dialog")) == 0
+  fill(tab, blanks_of(:fresh(:one_equation, 3)))
+  tab.click("Next puzzle")
+  expect tab.address() == "/?fresh=1-5"
   tab.click("Puzzles")
-  expect tab.is_visible("Puzzle 1, solved with a star") and tab.count(css(".thumbnail")) == 1
+  tab.click("Fresh puzzle 7, started")
+  expect tab.address() == "/?fresh=1-7"
 }
 
-test "a puzzle that was replaced doesn't inherit the old one's answers, slips or hints" {
-  tab = open_tab("/?puzzle=25")
-  fields = `,"slips":2,"was_helped":true,"is_solved":true`
-  store_save(tab, [saved_as(25, [(0, -11)], fields: fields)])
-  tab.reload()
-  expect labels(tab) == printed(25).labels and tab.is_disabled("Start over")
-}
+test "the next puzzle goes round from 999, and only the eight highest have tiles" {
+  set_time_limit(2m)
+  tab = open_with_save("/", [])
+  for number in [1, 999] { solve(tab, 4, number) }
 
-test "nothing follows from a large puzzle to a small one, and Back returns" {
-  tab = open_tab("/?puzzle=32")
-  choose(tab, "Q")
-  tab.click(css(".pin"))
-  tab.type("Bend of Q", "21")
+  tab.click("Next puzzle")
+  expect tab.address() == "/?fresh=4-2"
+  for number in 2..=9 { solve(tab, 4, number) }
+
   tab.click("Puzzles")
-  tab.click("Puzzle 1")
-  expect tab.value("Bend of D") == "" and listed(tab) == ["6 + D = 2 × (−2 + 7 + 3)"]
-  tab.back()
-  expect tab.texts(css("h2")) == ["Puzzle 32 All together"]
+  expect tab.texts(in_chapter(4, ".tile")) == ["3", "4", "5", "6", "7", "8", "9", "999"]
+  expect tab.texts(in_chapter(4, ".tally")) == ["10 fresh solved, 10 with a star"]
 }
 
-test "an address that names no real puzzle opens the first that's unsolved" {
-  tab = open_tab("/")
-  solve_first_puzzle(tab)
-  tab.reload()
-  expect tab.texts(css("h2")) == ["Puzzle 1 One equation"]
-  for address in ["/", "/?puzzle=33", "/?puzzle=0", "/?puzzle=x"] {
-    tab.visit(address)
-    expect tab.texts(css("h2")) == ["Puzzle 2 One equation"]
+test "a slip or a hint alone doesn't start a fresh puzzle, and starting over takes its tile" {
+  tab = open_tab("/?fresh=1-1")
+  tab.click("Hint")
+  answer(tab, "B", "68")
+  other = open_tab("/")
+  other.click("Puzzles")
+  expect other.count(css(".fresh .tile")) == 0
+  answer(tab, "B", "78")
+  expect other.texts(css(".fresh .tile")) == ["1"]
+  start_over(tab)
+  expect other.count(css(".fresh .tile")) == 0
+}
+
+// The answers come from native code, so this shows that the page's JavaScript grows the same.
+test "the page counts every fresh puzzle as solved by its own answers" {
+  set_time_limit(3m)
+  tab = open_with_save("/", solved(Chapter.all.flat_map(chapter => fresh_ids(chapter))))
+  tab.click("Puzzles")
+  expect tab.texts(css(".tally")) == List.filled(4, "999 fresh solved, 999 with a star")
+  expect tab.is_visible("0 of 32 packings revealed") and tab.count(css(".thumbnail")) == 32
+}
+
+test "a full shelf fits a small phone, and nothing covers a tile's number" {
+  set_time_limit(2m)
+  ids = book_ids() + Chapter.all.flat_map(chapter => fresh_ids(chapter)[949..])
+  tab = open_with_save("/?fresh=3-417", solved(ids) + [saved_as(3417, [(1, 68)])])
+  tab.resize(320, 640)
+  expect not tab.overflows_horizontally(css("html"))
+  tab.click("Puzzles")
+  shelf = tab.bounding_box(css("dialog"))
+  expect shelf.x >= 0.0 and shelf.x + shelf.width <= 320.0
+  expect not tab.overflows_horizontally(css("dialog"))
+  title = tab.bounding_box(css("dialog h2"))
+  expect tab.bounding_box("Close").x >= title.x + title.width
+  (tags, tiles) = (tab.bounding_boxes(css(".tag")), tab.bounding_boxes(css(".tile")))
+  expect tags.size == 64 and tiles.size == 64
+  for i, tag in tags {
+    expect tag.x >= shelf.x and tiles.count(tile => tile.overlaps(tag)) == 1
+    expect tiles[i].x + tiles[i].width <= shelf.x + shelf.width
   }
-}
-
-test "starting over asks first, and then clears this puzzle alone" {
-  tab = open_tab("/?puzzle=2")
-  answer(tab, "A", "3")
-  tab.visit("/?puzzle=1")
-  answer(tab, "D", "10")
-  tab.click("Start over")
-  tab.click("Cancel")
-  expect labels(tab) == "−2 7 6 3 10 ? ?9"
-  tab.click("Start over")
-  tab.click("Clear it")
-  expect labels(tab) == "−2 7 6 3 ?0 ? ?9" and tab.is_visible("Bend of D")
-  tab.visit("/?puzzle=2")
-  expect labels(tab) == "−1 3 2 2 ? ? 6 ?4"
 }
