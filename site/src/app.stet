@@ -2,6 +2,7 @@ import icons { Icon }
 import site
 import widgets/dialog
 import widgets/tooltips
+import ./attempt { Attempt }
 import ./board { Board }
 import ./entry { Entry }
 import ./equations { EquationList, Rule }
@@ -9,7 +10,7 @@ import ./finale { Finale }
 import ./guide { Guide }
 import ./hint { Hint }
 import ./play
-import ./progress { Attempt, Progress }
+import ./progress { Progress }
 import ./sharing { BrowserCopier, Copier, CopyLink }
 import ./shelf { Shelf }
 

@@ -1,8 +1,9 @@
 // An attempt, as the `with` of a link. That's numbers with hyphens between them: the slips, 1 or 0
 // for a hint, and then each circle's bend without its sign, or 0 for a blank. Every circle has its
 // place, so a link that's cut short or meant for another puzzle can't pass for a good one.
+import ./attempt { Answer, Attempt }
 import ./catalog { PuzzleId }
-import ./progress { Answer, Attempt, Progress }
+import ./progress { Progress }
 import ./puzzle { Puzzle }
 
 const blank = 0

@@ -6,7 +6,7 @@ import ./link { read_attempt, write_attempt }
 import ./next_puzzle { next_unsolved }
 import ./notation { signed }
 import ./packing { Equation }
-import ./progress { Answer, Progress }
+import ./progress { Progress }
 import ./verdict { judge }
 
 pub data Reply { text: Text, is_good: Bool }

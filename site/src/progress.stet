@@ -1,87 +1,10 @@
-// What's saved in the browser.
+// What's saved in the browser, and the rules for changing it.
 import json { Json }
-import ./book { PuzzleNumber, puzzle_count }
+import ./attempt { Answer, Attempt }
 import ./catalog { PuzzleId }
-import ./chapter { Chapter }
-import ./fresh { FreshNumber, fresh_count }
-import ./game { Game }
 import ./puzzle { Puzzle }
+import ./standing { Standing, standing_of }
 import ./verdict { Verdict, judge, read_number }
-
-pub data Answer { circle: Int, bend: Int }
-pub Answer is Json
-
-pub data Attempt { answers: List<Answer> = [], slips: u16 = 0, was_helped: Bool = false }
-
-// Whether a puzzle is solved follows from its answers, so a save's word for it is no longer taken.
-pub Attempt is Json { removed = ["is_solved"] }
-
-// Saved answers are checked again like typed ones, so a damaged save can't put up a wrong label.
-pub fn Attempt.replay(self, puzzle: Puzzle) -> Game {
-  claim identical(result.puzzle, puzzle)
-  claim every circle, bend in puzzle.packing.bends {
-    result.is_known[circle] == (puzzle.is_given[circle] or @answers.has(Answer { circle, bend }))
-  }
-
-  var game = Game(puzzle)
-  for answer in @answers { game.enter(answer.circle, answer.bend) }
-
-  game
-}
-
-// Play only adds to an attempt, so one that has lost anything was started over.
-pub fn Attempt.was_cleared_since(self, earlier: Attempt) -> Bool {
-  earlier.answers.any(answer => not @answers.has(answer))
-    or @slips < earlier.slips
-    or (earlier.was_helped and not @was_helped)
-}
-
-// Each blank's answer.
-fn solution_of(bends: [Int], is_given: [Bool]) -> List<Answer> {
-  require is_given.size == bends.size
-  claim every answer in result {
-    bends.get(answer.circle) == answer.bend and not is_given[answer.circle]
-  }
-
-  claim every circle, bend in bends { is_given[circle] or result.has(Answer { circle, bend }) }
-
-  var solution = List<Answer>()
-  for circle, bend in bends {
-    if not is_given[circle] { solution.push(Answer { circle, bend }) }
-  }
-
-  solution
-}
-
-// These are worked out at build time, so that the page needn't set 32 puzzles to check a save.
-const solutions: List<List<Answer>> = List.filled_by(puzzle_count, i => {
-  puzzle = PuzzleId.book(PuzzleNumber(i + 1)).puzzle()
-  solution_of(puzzle.packing.bends, puzzle.is_given)
-})
-
-pub table Standing | is_solved: Bool {
-  untouched        | false
-  started          | false
-  solved           | true
-  starred          | true
-}
-
-fn Attempt.standing(self, solution: [Answer]) -> Standing {
-  if solution.all(answer => @answers.has(answer)) {
-    return if @slips == 0 and not @was_helped { :starred } else { :solved }
-  }
-
-  if solution.any(answer => @answers.has(answer)) { :started } else { :untouched }
-}
-
-// Whatever has been saved, the shelf shows a true picture just when the board has no blank left,
-// and a star just when there was also no slip and no hint.
-pub proof fn standing_agrees_with_the_board(attempt: Attempt, puzzle: Puzzle) {
-  spec standing = attempt.standing(solution_of(puzzle.packing.bends, puzzle.is_given))
-  spec has_blank = attempt.replay(puzzle).is_known.has(false)
-  claim standing.is_solved == not has_blank
-  claim (standing == :starred) == (not has_blank and attempt.slips == 0 and not attempt.was_helped)
-}
 
 // Its keys come from `save_key`. The map is private, so that only the methods here can change it.
 pub type Progress { attempts: Map<Int, Attempt> = Map() }
@@ -106,35 +29,9 @@ pub fn Progress.attempt(self, id: PuzzleId) -> Attempt {
 }
 
 pub fn Progress.standing(self, id: PuzzleId) -> Standing {
-  attempt = @attempt(id)
-  match id {
-    :book(number) => attempt.standing(solutions[number - 1])
-    // Every puzzle has a blank, so there's no need to grow the thousands that have no answers.
-    :fresh(_, _) if attempt.answers.is_empty() => :untouched
-    :fresh(chapter, number) => {
-      outline = fresh.outline_for(chapter, number)
-      attempt.standing(solution_of(outline.packing.bends, outline.is_given))
-    }
-  }
-}
+  claim result == standing_of(@attempt(id), id)
 
-// The shelf never makes a fresh puzzle in full, but it says what that puzzle's board would.
-pub proof fn fresh_standing_agrees_with_the_board(
-  progress: Progress,
-  chapter: Chapter,
-  number: FreshNumber,
-) {
-  spec id = PuzzleId.fresh(chapter, number)
-  spec attempt = progress.attempt(id)
-
-  require id.puzzle().is_given.has(false)
-
-  spec has_blank = attempt.replay(id.puzzle()).is_known.has(false)
-  claim progress.standing(id).is_solved == not has_blank
-  claim (progress.standing(id) == :starred)
-    == (not has_blank and attempt.slips == 0 and not attempt.was_helped)
-
-  standing_agrees_with_the_board(attempt, id.puzzle())
+  standing_of(@attempt(id), id)
 }
 
 spec fn only_differs_in(id: PuzzleId, before: Progress, after: Progress) -> Bool {
@@ -165,32 +62,6 @@ pub fn Progress.record(edit self, id: PuzzleId, circle: Int, verdict: Verdict) {
     }
     :not_a_number | :wrong_sign | :breaks_clue => {}
   }
-}
-
-// Follows an answer the whole way: it's judged, saved, and replayed onto the board.
-pub proof fn only_its_bend_fills_a_circle(
-  progress: Progress,
-  id: PuzzleId,
-  puzzle: Puzzle,
-  circle: Size,
-  typed: Str,
-) {
-  require circle < puzzle.size()
-
-  spec before = progress.attempt(id).replay(puzzle)
-  spec saved = recorded(progress, id, circle, judge(before, circle, typed))
-  spec after = saved.attempt(id).replay(puzzle)
-  claim every other, bend in puzzle.packing.bends {
-    after.is_known[other]
-      == (before.is_known[other] or (other == circle and read_number(typed) == bend))
-  }
-}
-
-// Only the proof above uses this, since a claim can't call a method that edits.
-fn recorded(progress: Progress, id: PuzzleId, circle: Size, verdict: Verdict) -> Progress {
-  var after = progress
-  after.record(id, circle, verdict)
-  after
 }
 
 pub fn Progress.note_hint(edit self, id: PuzzleId) {
@@ -239,50 +110,28 @@ pub fn Progress.forget(edit self, id: PuzzleId) {
   _ = @attempts.swap_remove(id.save_key())
 }
 
-pub fn Progress.fresh_standings(self, chapter: Chapter) -> List<Standing> {
-  claim result.size == fresh_count
-  claim every number: FreshNumber { result[number - 1] == @standing(:fresh(chapter, number)) }
+// Follows an answer the whole way: it's judged, saved, and replayed onto the board.
+pub proof fn only_its_bend_fills_a_circle(
+  progress: Progress,
+  id: PuzzleId,
+  puzzle: Puzzle,
+  circle: Size,
+  typed: Str,
+) {
+  require circle < puzzle.size()
 
-  List.filled_by(fresh_count, i => @standing(:fresh(chapter, FreshNumber(i + 1))))
+  spec before = progress.attempt(id).replay(puzzle)
+  spec saved = recorded(progress, id, circle, judge(before, circle, typed))
+  spec after = saved.attempt(id).replay(puzzle)
+  claim every other, bend in puzzle.packing.bends {
+    after.is_known[other]
+      == (before.is_known[other] or (other == circle and read_number(typed) == bend))
+  }
 }
 
-const max_fresh_tiles = 8
-
-// What the shelf shows of a chapter's fresh puzzles.
-pub data Tally { solved: Int, starred: Int, tiles: List<FreshNumber> }
-
-pub fn Tally.new(standings: [Standing]) -> Tally {
-  require standings.size == fresh_count
-  claim result.solved == standings.count(it => it is :solved | :starred)
-  claim result.starred == standings.count(it => it is :starred)
-
-  // The tiles are the eight highest that are started or solved, in rising order.
-  claim result.tiles.size <= 8
-  claim every i in 1..result.tiles.size { result.tiles[i - 1] < result.tiles[i] }
-  claim every number in result.tiles { standings[number - 1] != :untouched }
-  claim every number: FreshNumber {
-    standings[number - 1] == :untouched
-      or result.tiles.has(number)
-      or (result.tiles.size == 8 and number < result.tiles[0])
-  }
-
-  var tiles = List<FreshNumber>()
-  for number in 1..=fresh_count {
-    invariant tiles.size <= 8
-    invariant every i in 1..tiles.size { tiles[i - 1] < tiles[i] }
-    invariant every lower in 1..number {
-      standings[lower - 1] == :untouched
-        or tiles.has(lower)
-        or (tiles.size == 8 and lower < tiles[0])
-    }
-
-    if standings[number - 1] != :untouched { tiles.push(number) }
-    if tiles.size > max_fresh_tiles { _ = tiles.remove(0) }
-  }
-
-  Tally {
-    solved: standings.count(it => it.is_solved),
-    starred: standings.count(it => it == :starred),
-    tiles,
-  }
+// Only the proof above uses this, since a claim can't call a method that edits.
+fn recorded(progress: Progress, id: PuzzleId, circle: Size, verdict: Verdict) -> Progress {
+  var after = progress
+  after.record(id, circle, verdict)
+  after
 }

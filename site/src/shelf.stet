@@ -10,7 +10,8 @@ import ./next_puzzle { next_unsolved }
 import ./packing { Packing }
 import ./picture { Picture }
 import ./play
-import ./progress { Standing, Tally }
+import ./standing { Standing }
+import ./tally { Tally, fresh_standings }
 
 const thumbnail_fineness = 40
 
@@ -41,7 +42,7 @@ pub view Shelf(on.open, on.close) {
 }
 
 view FreshPuzzles(chapter: Chapter, on.open) {
-  live tally = Tally(play.progress.fresh_standings(chapter))
+  live tally = Tally(fresh_standings(play.progress, chapter))
 
   <div class="fresh">
     <div class="row">
