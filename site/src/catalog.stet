@@ -78,13 +78,3 @@ pub fn PuzzleId.sketch(self) -> Pose {
     :fresh(chapter, number) => fresh.seed_for(chapter, number)
   })
 }
-
-// Reads the "17" of `?puzzle=17`.
-pub fn read_book(text: Str) -> PuzzleId? { :book(try PuzzleNumber.of(try text.to_int())) }
-
-// Reads the "3-417" of `?fresh=3-417`.
-pub fn read_fresh(text: Str) -> PuzzleId? {
-  (place, some(number)) = text.cut('-') else return none
-  chapter = try Chapter.all.get(try place.parse_digits(10) - 1)
-  :fresh(chapter, try FreshNumber.of(try number.parse_digits(10)))
-}

@@ -67,7 +67,7 @@ test "hints alone lead through the whole book, by the steps that each chapter na
   for number in 1..=32 {
     if number > 1 { tab.click("Next puzzle") }
     bends = printed(number).true_bends()
-    var uses_clues = false, uses_links = false
+    var uses_clues = false, uses_linked = false
     for _ in 0..tab.count(css(".choice:not(.known)")) {
       tab.click("Hint")
       title = tab.texts(css(".hint h3"))[0]
@@ -78,13 +78,13 @@ test "hints alone lead through the whole book, by the steps that each chapter na
         expect evaluate(left, bends) == evaluate(right else panic("not an equation"), bends)
       }
 
-      uses_links = uses_links or is_linked
+      uses_linked = uses_linked or is_linked
       uses_clues = uses_clues or title.contains("clues settle it")
       for button in hint_buttons[1..] + ["Check"] { tab.click(button) }
     }
 
     // Puzzle 24 doesn't need its clues, but they offer a short cut after its first linked step.
-    expect uses_clues == (number is 9..=16 | 24..=32) and uses_links == (number >= 17)
+    expect uses_clues == (number is 9..=16 | 24..=32) and uses_linked == (number >= 17)
     expect tab.is_visible("Solved, with some help and no slips.")
   }
 

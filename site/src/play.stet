@@ -1,9 +1,9 @@
 // The puzzle that's open, and what the player is doing with it.
 import router
 import storage
+import ./address { address_of, carried_in_address, id_in_address, id_to_open, link_to }
 import ./catalog { PuzzleId }
 import ./link { read_attempt, write_attempt }
-import ./next_puzzle { next_unsolved }
 import ./notation { signed }
 import ./packing { Equation }
 import ./progress { Progress }
@@ -16,7 +16,7 @@ live saved = storage.slot("progress", Progress())
 
 pub live progress = @saved.value
 
-pub var id = id_to_open()
+pub var id = id_to_open(@progress)
 
 live puzzle = @id.puzzle()
 pub live sketch = @id.sketch()
@@ -58,34 +58,18 @@ pub live traced = @listed.first_where(it => it == @pointed_at) else @listed.firs
 pub live link_query: Text? = if @game.is_known == @puzzle.is_given {
   none
 } else {
-  "{address_of(@id)}&with={write_attempt(@attempt, @puzzle)}"
-}
-
-fn id_in_address() -> PuzzleId? {
-  catalog.read_book(router.query("puzzle") else "")
-    else catalog.read_fresh(router.query("fresh") else "")
-}
-
-fn id_to_open() -> PuzzleId {
-  id_in_address() else next_unsolved(@progress, :book) else :book(1)
-}
-
-fn address_of(puzzle_id: PuzzleId) -> Href {
-  match puzzle_id {
-    :book(number) => "?puzzle={number}"
-    :fresh(chapter, number) => "?fresh={Int(chapter) + 1}-{number}"
-  }
+  link_to(@id, write_attempt(@attempt, @puzzle))
 }
 
 // The address always names the open puzzle, so that links, reloads and Back all work.
 task follow_address {
   restart on router.url
 
-  wanted = id_to_open()
+  wanted = id_to_open(@progress)
   if wanted != @id { open(wanted) }
   if id_in_address() is none {
     router.replace(address_of(wanted))
-  } else if router.query("with") is some(text) {
+  } else if carried_in_address() is some(text) {
     carry_on(text)
     router.replace(address_of(wanted))
   }

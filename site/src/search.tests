@@ -87,45 +87,45 @@ fn reaches_all(moves: [Move], given: Int, size: Int) -> Bool {
 // As in the book, none of the givens can be spared.
 fn choose_givens(packing: Packing, chapter: Chapter, seed: Int) -> Text? {
   has_clues = chapter is :last_digits | :all_together
-  has_links = chapter is :two_equations | :all_together
-  var singles = List<Move>(), digits = List<Move>(), links = List<Move>()
+  has_linked = chapter is :two_equations | :all_together
+  var singles = List<Move>(), digits = List<Move>(), linked = List<Move>()
   for step in all_steps(packing, packing.bends.map(bend => Clue(bend))) {
     move = Move { needs: step.needs.sum(circle => 1 << circle), target: 1 << step.target }
     match step.reason {
       :single(_) => singles.push(move)
       :digits(_, _) => if has_clues { digits.push(move) }
-      :linked(_, _, _) => if has_links { links.push(move) }
+      :linked(_, _, _) => if has_linked { linked.push(move) }
     }
   }
 
   if has_clues and digits.is_empty() { return none }
   size = packing.bends.size
   circles = List.filled_by(size, circle => circle)
-  (no_links, no_clues, moves) = (singles + digits, singles + links, singles + digits + links)
+  (no_linked, no_clues, moves) = (singles + digits, singles + linked, singles + digits + linked)
   var rng = random.stream(seed, 3)
   for _ in 0..tries_per_seed {
     count = 3 + rng.below(3)
     given = rng.sample(circles, count).sum(circle => 1 << circle)
     if not reaches_all(moves, given, size) { continue }
     if has_clues and reaches_all(no_clues, given, size) { continue }
-    if has_links and reaches_all(no_links, given, size) { continue }
+    if has_linked and reaches_all(no_linked, given, size) { continue }
     is_given = circles.map(circle => (given >> circle) & 1 == 1)
     givens = circles.filter(circle => is_given[circle])
     if givens.any(circle => reaches_all(moves, given - (1 << circle), size)) { continue }
     puzzle = Puzzle.with_givens(packing, is_given) else panic("its moves reach every circle")
-    if needs_just(puzzle, has_clues, has_links) { return givens.map(it => letter(it)).join("") }
+    if needs_just(puzzle, has_clues, has_linked) { return givens.map(it => letter(it)).join("") }
   }
 
   none
 }
 
 // The plain solver can do more than a hint does, so it has the last word.
-fn needs_just(puzzle: Puzzle, has_clues: Bool, has_links: Bool) -> Bool {
+fn needs_just(puzzle: Puzzle, has_clues: Bool, has_linked: Bool) -> Bool {
   hinted = challenge_of(puzzle.route)
   (hinted.digit_steps > 0) == has_clues
-    and (hinted.linked_steps > 0) == has_links
-    and can_finish(puzzle, [:links]) != has_clues
-    and can_finish(puzzle, [:clues]) != has_links
+    and (hinted.linked_steps > 0) == has_linked
+    and can_finish(puzzle, [:combining]) != has_clues
+    and can_finish(puzzle, [:clues]) != has_linked
 }
 
 // What the other chapters get depends on all 999 of these.

@@ -5,14 +5,14 @@ import ./packing { Equation }
 import ./puzzle { Puzzle }
 
 // What the player may use besides an equation with one blank.
-pub type Technique = clues | links
+pub type Technique = clues | combining
 
 // The puzzle needs each technique that the chapter names, and no other.
 pub fn expect_to_need_just(chapter: Chapter, puzzle: Puzzle) {
   expect can_finish(puzzle, []) == (chapter is :one_equation)
   expect can_finish(puzzle, [:clues]) == (chapter is :one_equation | :last_digits)
-  expect can_finish(puzzle, [:links]) == (chapter is :one_equation | :two_equations)
-  expect can_finish(puzzle, [:clues, :links])
+  expect can_finish(puzzle, [:combining]) == (chapter is :one_equation | :two_equations)
+  expect can_finish(puzzle, [:clues, :combining])
 }
 
 pub fn can_finish(puzzle: Puzzle, techniques: [Technique]) -> Bool {
@@ -22,7 +22,7 @@ pub fn can_finish(puzzle: Puzzle, techniques: [Technique]) -> Bool {
     blanks = List.filled_by(known.size, circle => circle).filter(circle => not known[circle])
     found = blanks.first_where(target => {
       rows.any(row => isolates(row, target, blanks))
-        or (techniques.has(:links) and two_isolate(rows, target, blanks))
+        or (techniques.has(:combining) and two_isolate(rows, target, blanks))
         or (techniques.has(:clues) and rows.any(row => clues_force(row, target, blanks, puzzle)))
     })
 

@@ -77,8 +77,8 @@ proof fn total_is_imbalance(reason: Reason, labels: [Int], count: Size) {
   require count <= labels.size
   claim total(reason, labels, count) == match reason {
     :single(equation) | :digits(equation, _) => imbalance(equation, labels, count)
-    :linked(first, second, link) => link.first_times * imbalance(first, labels, count)
-      + link.second_times * imbalance(second, labels, count)
+    :linked(first, second, combination) => combination.first_times * imbalance(first, labels, count)
+      + combination.second_times * imbalance(second, labels, count)
   }
 
   if count > 0 { total_is_imbalance(reason, labels, count - 1) }

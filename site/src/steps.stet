@@ -5,16 +5,16 @@ import ./soundness { is_sound, settles }
 
 // How to add two equations so that a circle they share drops out. Subtracting does it if the circle
 // plays the same part in both, and doubling does if it's in the first's pair and the second's trio.
-pub table Link   | first_times: Int | second_times: Int {
-  subtract       | 1                | -1
-  double_and_add | 2                | 1
+pub table Combination | first_times: Int | second_times: Int {
+  subtract            | 1                | -1
+  double_and_add      | 2                | 1
 }
 
 pub type Reason =
   | single(Equation)
   // The equation has a second blank, but the two blanks' clues leave only one answer.
   | digits(equation: Equation, other_blank: Size)
-  | linked(first: Equation, second: Equation, link: Link)
+  | linked(first: Equation, second: Equation, combination: Combination)
 
 pub fn Reason.equations(self) -> List<Equation> {
   claim 1 <= result.size <= 2
@@ -29,8 +29,8 @@ pub fn Reason.equations(self) -> List<Equation> {
 pub fn Reason.weight(self, circle: Int) -> Int {
   match self {
     :single(equation) | :digits(equation, _) => equation.weight(circle)
-    :linked(first, second, link) =>
-      link.first_times * first.weight(circle) + link.second_times * second.weight(circle)
+    :linked(first, second, combination) => combination.first_times * first.weight(circle)
+      + combination.second_times * second.weight(circle)
   }
 }
 
@@ -82,8 +82,8 @@ fn all_reasons(equations: [Equation]) -> List<Reason> {
     reasons.push(:single(first))
     for circle in first.circles() { reasons.push(:digits(first, circle)) }
     for second in equations {
-      for link in Link.all {
-        if cancels(first, second, link) { reasons.push(:linked(first, second, link)) }
+      for combination in Combination.all {
+        if cancels(first, second, combination) { reasons.push(:linked(first, second, combination)) }
       }
     }
   }
@@ -91,10 +91,10 @@ fn all_reasons(equations: [Equation]) -> List<Reason> {
   reasons
 }
 
-fn cancels(first: Equation, second: Equation, link: Link) -> Bool {
+fn cancels(first: Equation, second: Equation, combination: Combination) -> Bool {
   // Subtracting gives the same result either way round, so one way is enough.
-  if link == :subtract and first.circle >= second.circle { return false }
-  sum = Reason.linked(first, second, link)
+  if combination == :subtract and first.circle >= second.circle { return false }
+  sum = Reason.linked(first, second, combination)
   first.circles().any(circle => sum.weight(circle) == 0)
 }
 

@@ -2,7 +2,7 @@
 import ./game { Game }
 import ./notation { letter, signed }
 import ./packing { Equation }
-import ./steps { Link, Reason, Step }
+import ./steps { Combination, Reason, Step }
 
 // A sentence, and the lines of arithmetic that go under it.
 pub data Passage { words: Text, lines: List<Text> = [] }
@@ -22,7 +22,8 @@ pub fn work_out(step: Step, game: Game) -> List<Passage> {
   match step.reason {
     :single(equation) => work_single(equation, step.target, game)
     :digits(equation, other) => work_digits(equation, step.target, other, game)
-    :linked(first, second, link) => work_linked(first, second, link, step.target, game)
+    :linked(first, second, combination) =>
+      work_linked(first, second, combination, step.target, game)
   }
 }
 
@@ -63,18 +64,19 @@ fn work_digits(equation: Equation, target: Int, other: Int, game: Game) -> List<
 fn work_linked(
   first: Equation,
   second: Equation,
-  link: Link,
+  combination: Combination,
   target: Int,
   game: Game,
 ) -> List<Passage> {
-  sum = Reason.linked(first, second, link)
+  sum = Reason.linked(first, second, combination)
   dropped =
     game.blanks_in(first).filter(circle => sum.weight(circle) == 0).map(circle => letter(circle))
 
   // Each line is multiplied by a sign, so that it begins with a positive multiple of a blank.
   sum_sign = if sum.weight(target) < 0 { -1 } else { 1 }
   var first_sign = leading_sign(first, game), second_sign = leading_sign(second, game)
-  (first_times, second_times) = (sum_sign * link.first_times, sum_sign * link.second_times)
+  (first_times, second_times) =
+    (sum_sign * combination.first_times, sum_sign * combination.second_times)
 
   // Nobody subtracts both lines. Where it would take that, each has blanks of both signs, so it can
   // be written the other way round.
@@ -111,7 +113,7 @@ table combining(first_times: Int, second_times: Int) -> Str {
   2  | 1  => "Double the first and add the second"
   2  | -1 => "Double the first and subtract the second"
   -2 | 1  => "Double the first and subtract it from the second"
-  _  | _  => panic("no link combines two lines in that way")
+  _  | _  => panic("no step combines two lines in that way")
 }
 
 // An equation with its blanks on the left and one number on the right, such as "E − 2B = 60".
