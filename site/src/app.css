@@ -63,8 +63,8 @@ h2 { margin: 0; font-size: 1.9rem }
 .remaining { margin: 0; color: var(--muted-foreground) }
 .chapter, .remaining { white-space: nowrap }
 
-#notice { grid-column: 1 / -1; margin: 0; color: var(--wrong) }
-#notice.good { color: var(--right) }
+#link-message { grid-column: 1 / -1; margin: 0; color: var(--wrong) }
+#link-message.good { color: var(--right) }
 
 @media (max-width: 56rem) {
   .app { max-width: 36rem; padding: 0 0.75rem }

@@ -9,8 +9,14 @@ import ./equations { EquationList, Rule }
 import ./finale { Finale }
 import ./guide { Guide }
 import ./hint { Hint }
+import ./hinting
+import ./link_message
+import ./moves
+import ./navigation
+import ./other_tabs  // Its task runs because it's imported.
 import ./play
 import ./progress { Progress }
+import ./saving
 import ./sharing { BrowserCopier, Copier, CopyLink }
 import ./shelf { Shelf }
 
@@ -22,8 +28,14 @@ const config = site.Config { base: "./" }
 claim before Progress.forget { dialog.confirm returned true }
 
 // Nor can one get round that by making an empty save, or by writing to storage in its own way.
-claim never uses Progress.new except [play.saved]
-claim never uses Storage.set except [play.submit, play.ask_for_hint, play.carry_on, play.start_over]
+claim never uses Progress.new except [saving.saved]
+
+claim never uses Storage.set except [
+  moves.submit,
+  moves.ask_for_hint,
+  navigation.carry_on,
+  moves.start_over,
+]
 
 view Page() {
   var shows_shelf = false
@@ -84,7 +96,7 @@ action start_over() {
   question = "Start {id.title().lower_ascii()} over?"
   detail = "This clears your answers to it, along with its slips, hints and star."
   if await dialog.confirm(question, detail: detail, accept: "Clear it") {
-    play.start_over(id)
+    moves.start_over(id)
     get_ready_to_type()
   }
 }
@@ -104,8 +116,8 @@ view Heading() {
   <header class="heading">
     <h2>"{play.id.title()} " <span class="chapter">{play.id.chapter().title}</span></h2>
     if not play.is_solved { <p class="remaining">"{play.game.blank_count()} to find"</p> }
-    <p id="notice" role="status" class.good={play.notice?.is_good == true}>
-      {play.notice?.text else ""}
+    <p id="link-message" role="status" class.good={link_message.outcome == :carried_on}>
+      {link_message.outcome?.text else ""}
     </p>
   </header>
 }
@@ -115,9 +127,9 @@ view Workbench() {
   <Entry/>
   <div>
     <div aria-live="polite">
-      if play.hint is some(step) { <Hint step={step}/> }
+      if hinting.step is some(step) { <Hint step={step}/> }
     </div>
-    if play.hint is none { <EquationList/> }
-    <CopyLink key={play.link_query}/>
+    if hinting.step is none { <EquationList/> }
+    <CopyLink key={sharing.link_query}/>
   </div>
 }

@@ -1,10 +1,12 @@
 // The drawing of the packing.
 import ./entry
 import ./layout { Disc }
+import ./moves
 import ./notation { full_name, letter, signed }
 import ./packing { rim }
 import ./picture { Picture, scale }
 import ./play
+import ./tracing
 import ./unveiling
 import ./verdict { describe }
 import ./zooming { Frame }
@@ -75,7 +77,7 @@ view Rim() {
 
 view Choice(circle: Size, children: view()) {
   fn choose() {
-    play.select(circle)
+    moves.select(circle)
     entry.focus()
   }
 
@@ -84,8 +86,8 @@ view Choice(circle: Size, children: view()) {
     class="choice"
     class.known={play.game.is_known[circle]}
     class.given={play.game.puzzle.is_given[circle]}
-    class.pair={play.traced is some(equation) and equation.pair().has(circle)}
-    class.trio={play.traced is some(equation) and equation.trio.has(circle)}
+    class.pair={tracing.traced is some(equation) and equation.pair().has(circle)}
+    class.trio={tracing.traced is some(equation) and equation.trio.has(circle)}
     role="button"
     tabindex="0"
     aria-label="{full_name(circle)} {spoken_label(circle)}"

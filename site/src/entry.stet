@@ -2,8 +2,10 @@
 import icons { Icon }
 import notices { Notice, Notices }
 import ./hint { HintButton }
+import ./moves
 import ./notation { letter, signed }
 import ./play
+import ./typing
 import ./zooming
 
 const max_length = 5
@@ -14,13 +16,13 @@ pub fn focus() {
 
 fn check() {
   answered = play.selected
-  play.submit()
+  moves.submit()
   if play.selected != answered { zooming.follow_selection() }
   focus()
 }
 
 fn go_to_next_blank(direction: Int) {
-  play.select_next_blank(direction: direction)
+  moves.select_next_blank(direction: direction)
   zooming.follow_selection()
 }
 
@@ -34,15 +36,15 @@ pub view Entry() {
         id="bend"
         aria-label="Bend of {letter(play.selected)}"
         aria-describedby="reply"
-        aria-invalid={play.reply?.is_good == false}
+        aria-invalid={typing.reply?.is_good == false}
         autocomplete="off"
         autofocus
         inputmode="none"
         maxlength={max_length}
         readonly={not play.can_answer}
         placeholder={play.game.puzzle.clues[play.selected].pattern()}
-        value={if @label is some(bend) { signed(bend) } else { play.draft }}
-        on.input={play.set_draft(value)}
+        value={if @label is some(bend) { signed(bend) } else { typing.draft }}
+        on.input={typing.set_draft(value)}
         on.keydown.down.prevent={go_to_next_blank(1)}
         on.keydown.up.prevent={go_to_next_blank(-1)}
       />
@@ -50,17 +52,18 @@ pub view Entry() {
       <HintButton/>
     </div>
     <div class="reply-room">
-      <p id="reply" role="status" class.good={play.reply?.is_good == true}>
-        {play.reply?.text else ""}
+      <p id="reply" role="status" class.good={typing.reply?.is_good == true}>
+        {typing.reply?.text else ""}
       </p>
     </div>
     <Keypad/>
     // Left to itself, Stet shows these at the foot of the window, where the keypad is.
-    <div class="notices"><Notices show={Message}/><Notices status show={Message}/></div>
+    <div class="notices"><Notices show={Warning}/><Notices status show={Warning}/></div>
   </form>
 }
 
-view Message(notice: Notice) {
+// Stet's own notice that the browser won't save.
+view Warning(notice: Notice) {
   <span>{notice.text}</span>
   for option in notice.choices key option.choice {
     <notices.Button notice={notice} choice={option.choice} on.click={focus()}>
@@ -83,14 +86,14 @@ view Keypad() {
 
 view Key(symbol: Str) {
   fn press() {
-    if play.draft.char_count() < max_length { play.set_draft(play.draft + symbol) }
+    if typing.draft.char_count() < max_length { typing.set_draft(typing.draft + symbol) }
   }
 
   <button type="button" on.click={press()}>{symbol}</button>
 }
 
 fn delete_last() {
-  var draft = copy play.draft
+  var draft = copy typing.draft
   _ = draft.pop()
-  play.set_draft(draft)
+  typing.set_draft(draft)
 }

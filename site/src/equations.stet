@@ -2,7 +2,9 @@
 import icons { Icon }
 import ./notation { letter, signed }
 import ./packing { Equation }
+import ./pins
 import ./play
+import ./tracing
 
 pub view Rule() {
   <p class="rule">
@@ -20,13 +22,13 @@ pub view EquationList() {
   <section aria-label="Equations">
     <h3>
       "Equations with " <i>{letter(play.selected)}</i>
-      if not play.pinned_elsewhere.is_empty() { ", and those you pinned" }
+      if not pins.elsewhere.is_empty() { ", and those you pinned" }
     </h3>
     <p class="advice muted">{play.id.chapter().advice}</p>
-    for equation in play.listed key equation.circle {
+    for equation in tracing.listed key equation.circle {
       <div class="line"><EquationButton equation={equation}/><Pin equation={equation}/></div>
     }
-    if play.listed.is_empty() {
+    if tracing.listed.is_empty() {
       <p class="muted">"They're all complete. Choose a blank circle."</p>
     }
   </section>
@@ -35,10 +37,10 @@ pub view EquationList() {
 pub view EquationButton(equation: Equation) {
   <button
     class="plain equation"
-    aria-current={play.traced == equation}
-    on.pointerenter={play.trace_equation(equation)}
-    on.focus={play.trace_equation(equation)}
-    on.click={play.trace_equation(equation)}
+    aria-current={tracing.traced == equation}
+    on.pointerenter={tracing.point_at(equation)}
+    on.focus={tracing.point_at(equation)}
+    on.click={tracing.point_at(equation)}
   >
     <span class="pair"><Sum circles={equation.pair()}/></span>
     " = 2 × ("
@@ -62,9 +64,9 @@ view Pin(equation: Equation) {
   <button
     class="ghost icon pin"
     aria-label="Pin {letter(equation.twin)} + {letter(equation.circle)}"
-    aria-pressed={play.pinned.has(equation)}
+    aria-pressed={pins.pinned.has(equation)}
     data-tip="Keep this in view while you look at other circles"
-    on.click={play.toggle_pin(equation)}
+    on.click={pins.toggle(equation)}
   >
     <Icon name={icons.pin}/>
   </button>

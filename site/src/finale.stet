@@ -1,9 +1,11 @@
 // What's beside the drawing once a puzzle is solved.
 import icons { Icon }
 import ./gasket { modulus }
+import ./navigation
 import ./next_puzzle { next_unsolved }
 import ./notation { signed }
 import ./play
+import ./saving
 import ./shelf { FreshButton }
 import ./unveiling
 
@@ -18,10 +20,10 @@ pub view Finale() {
 }
 
 view Onward() {
-  live next = next_unsolved(play.progress, play.id.series(), after: play.id.number())
+  live next = next_unsolved(saving.progress, play.id.series(), after: play.id.number())
 
   if @next is some(id) {
-    <button class="primary next" on.click={play.go_to(id)}>
+    <button class="primary next" on.click={navigation.go_to(id)}>
       "Next puzzle"<Icon name={icons.arrow_right}/>
     </button>
   } else if play.id is :book(_) {
@@ -42,7 +44,7 @@ view Score() {
   live help = if play.attempt.was_helped { "some help" } else { "no hints" }
 
   <p class="score" tabindex="-1" autofocus>
-    if play.progress.standing(play.id) == :starred { <Icon name={icons.star}/> }
+    if saving.progress.standing(play.id) == :starred { <Icon name={icons.star}/> }
     "Solved, with {@help} and {@slips}."
   </p>
 }

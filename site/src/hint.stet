@@ -2,6 +2,8 @@
 import icons { Icon }
 import ./entry
 import ./equations { EquationButton }
+import ./hinting
+import ./moves
 import ./notation { letter, signed }
 import ./play
 import ./steps { Step }
@@ -10,9 +12,9 @@ import ./working { introduce, work_out }
 pub view HintButton() {
   <button
     type="button"
-    disabled={play.hint is not none}
+    disabled={hinting.step is not none}
     on.click={
-      play.ask_for_hint()
+      moves.ask_for_hint()
       entry.focus()
     }
   >
@@ -23,7 +25,7 @@ pub view HintButton() {
 pub view Hint(step: Step) {
   // On a phone, the keypad would otherwise cover whatever has just been added.
   task stay_in_view {
-    restart on play.hint_depth
+    restart on hinting.depth
 
     await next_draw()
     Window.scroll_into_view("hint")
@@ -36,7 +38,7 @@ pub view Hint(step: Step) {
         class="ghost icon small"
         aria-label="Close the hint"
         on.click={
-          play.close_hint()
+          hinting.close()
           entry.focus()
         }
       >
@@ -46,10 +48,10 @@ pub view Hint(step: Step) {
     for equation in step.reason.equations() key equation.circle {
       <EquationButton equation={equation}/>
     }
-    if play.hint_depth != :equations { <Working step={step}/> }
-    match play.hint_depth {
-      :closed | :equations => <More on.press={play.show_working()}>"Show the working"</More>
-      :working => <More on.press={play.show_answer()}>"Show the answer"</More>
+    if hinting.depth != :equations { <Working step={step}/> }
+    match hinting.depth {
+      :closed | :equations => <More on.press={hinting.show_working()}>"Show the working"</More>
+      :working => <More on.press={hinting.show_answer()}>"Show the answer"</More>
       :answer => <p class="working answer">
         "{letter(step.target)} = {signed(play.game.puzzle.packing.bends[step.target])}"
       </p>

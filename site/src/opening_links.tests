@@ -1,7 +1,7 @@
 // Opening a link that carries a puzzle on.
 import test_tabs { css, open_tab }
 import ./helpers/player { answer, choose, solve_first_puzzle, start_over }
-import ./helpers/screen { heading, labels, notice }
+import ./helpers/screen { heading, labels, link_message }
 
 with test_tabs
 
@@ -18,21 +18,21 @@ test "a link's answers are saved, and play goes on from the first blank" {
   expect tab.is_visible(carried_on) and tab.address() == "/?puzzle=1"
   expect tab.is_focused("Bend of E")
   tab.reload()
-  expect labels(tab) == "−2 7 6 3 10 ? ?9" and notice(tab) == ""
+  expect labels(tab) == "−2 7 6 3 10 ? ?9" and link_message(tab) == ""
 }
 
 test "the message goes with the next answer, another puzzle or starting over" {
   (address, message) = each((clean_link, carried_on), ("/?puzzle=1&with=!!!", unreadable))
   tab = open_tab(clean_link)
   tab.visit(address)
-  expect notice(tab) == message
+  expect link_message(tab) == message
   match each(0..3) {
     0 => answer(tab, "E", "7")
     1 => for button in ["Puzzles", "Puzzle 2"] { tab.click(button) }
     else => start_over(tab)
   }
 
-  expect notice(tab) == ""
+  expect link_message(tab) == ""
 }
 
 test "a link that can't be read, or has one wrong number, saves nothing" {
@@ -45,7 +45,7 @@ test "a link that can't be read, or has one wrong number, saves nothing" {
 test "a link to no real puzzle is dropped in silence, even if it fits the one that opens" {
   tab = open_tab("/?{each("fresh=9-9&", "puzzle=33&", "")}with={each("!!!", "0-0-2-7-6-3-10-0-0")}")
   expect heading(tab) == "Puzzle 1 One equation" and tab.is_visible("3 to find")
-  expect notice(tab) == "" and tab.address() == "/?puzzle=1"
+  expect link_message(tab) == "" and tab.address() == "/?puzzle=1"
   expect tab.stored_keys(:local).is_empty()
 }
 
@@ -92,14 +92,14 @@ test "another tab takes a link's answers, and keeps what's being typed in it" {
   first.type("Bend of F", "1")
   second = open_tab(clean_link)
   expect labels(first) == "−2 7 6 3 10 ? ?9" and first.value("Bend of F") == "1"
-  expect notice(first) == "" and notice(second) == carried_on
+  expect link_message(first) == "" and link_message(second) == carried_on
 }
 
 test "a link opens when the browser won't save" {
   tab = open_tab("/?puzzle=5")
   tab.set_storage_full(true)
   tab.visit(clean_link)
-  expect labels(tab) == "−2 7 6 3 10 ? ?9" and notice(tab) == carried_on
+  expect labels(tab) == "−2 7 6 3 10 ? ?9" and link_message(tab) == carried_on
 }
 
 test "an old link brings its slips and hint back after starting over, and a new slip isn't added" {

@@ -4,7 +4,7 @@ import ./edition { printed }
 import ./helpers/player { answer }
 import ./helpers/puzzles { blanks_of, book_ids }
 import ./helpers/saves { open_with_save, saved_as, store_save }
-import ./helpers/screen { heading, labels, notice, reply }
+import ./helpers/screen { heading, labels, link_message, reply }
 
 with test_tabs
 
@@ -81,7 +81,7 @@ test "an unreadable save is set aside without a message, and play starts afresh"
   tab.store(:local, "progress", cut_short)
   tab.visit("/")
   expect heading(tab) == "Puzzle 1 One equation" and tab.is_visible("3 to find")
-  expect notice(tab) == "" and reply(tab) == ""
+  expect link_message(tab) == "" and reply(tab) == ""
   expect tab.texts(css(".notices")) == [""]
   answer(tab, "D", "10")
   tab.reload()

@@ -1,6 +1,8 @@
 // The button that copies a link to carry the puzzle on elsewhere.
 import browser
 import icons { Icon }
+import ./address { link_to }
+import ./link { write_attempt }
 import ./play
 
 // The clipboard is behind a port of our own, so that a test can have it refuse.
@@ -16,6 +18,13 @@ pub BrowserCopier is Copier {
   }
 }
 
+// There's no link until a blank has been filled.
+pub live link_query: Text? = if play.game.is_known == play.puzzle.is_given {
+  none
+} else {
+  link_to(play.id, write_attempt(play.attempt, play.puzzle))
+}
+
 type Outcome = untried | copied | refused(address: Text)
 
 // Key this by the link, so that it never shows an address that's out of date.
@@ -23,14 +32,14 @@ pub view CopyLink() {
   var outcome = Outcome.untried
 
   fn copy_link() {
-    query = play.link_query else return
+    query = @link_query else return
     address = "{window.origin}{window.location.pathname}{query}"
     @outcome = :untried
     @outcome = if (await Copier.write(address)) is :copied { :copied } else { :refused(address) }
   }
 
   <div class="sharing">
-    <button class="ghost small" disabled={play.link_query is none} on.click={await copy_link()}>
+    <button class="ghost small" disabled={@link_query is none} on.click={await copy_link()}>
       <Icon name={icons.link}/>"Copy link to continue"
     </button>
     <p role="status">

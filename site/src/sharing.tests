@@ -2,7 +2,7 @@
 import test_tabs { BrowserTab, css, open_tab, wait }
 import ./helpers/player { answer, choose, fill, open_on_phone, start_over }
 import ./helpers/puzzles { blanks_of }
-import ./helpers/screen { heading, labels, notice }
+import ./helpers/screen { heading, labels, link_message }
 
 with test_tabs
 
@@ -37,7 +37,7 @@ fn expect_to_open_with_d_filled(link: Str) -> BrowserTab {
   expect labels(laptop) == "−2 7 6 3 10 ? ?9" and laptop.is_visible("2 to find")
   expect laptop.is_visible("Carried on from your link.") and laptop.address() == "/?puzzle=1"
   laptop.reload()
-  expect labels(laptop) == "−2 7 6 3 10 ? ?9" and notice(laptop) == ""
+  expect labels(laptop) == "−2 7 6 3 10 ? ?9" and link_message(laptop) == ""
   laptop
 }
 

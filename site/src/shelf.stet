@@ -6,10 +6,12 @@ import ./catalog { PuzzleId }
 import ./chapter { Chapter }
 import ./gasket { Gasket }
 import ./layout
+import ./navigation
 import ./next_puzzle { next_unsolved }
 import ./packing { Packing }
 import ./picture { Picture }
 import ./play
+import ./saving
 import ./standing { Standing }
 import ./tally { Tally, fresh_standings }
 
@@ -18,7 +20,7 @@ const thumbnail_fineness = 40
 pub view Shelf(on.open, on.close) {
   live solved = Chapter.all.sum(
     chapter => book.numbers_in(chapter)
-      .count(number => play.progress.standing(:book(number)).is_solved)
+      .count(number => saving.progress.standing(:book(number)).is_solved)
   )
 
   <dialog.Dialog class="shelf" aria-label="All the puzzles" on.close={on.close()}>
@@ -42,7 +44,7 @@ pub view Shelf(on.open, on.close) {
 }
 
 view FreshPuzzles(chapter: Chapter, on.open) {
-  live tally = Tally(fresh_standings(play.progress, chapter))
+  live tally = Tally(fresh_standings(saving.progress, chapter))
 
   <div class="fresh">
     <div class="row">
@@ -62,10 +64,10 @@ view FreshPuzzles(chapter: Chapter, on.open) {
 }
 
 pub view FreshButton(chapter: Chapter, on.open, ...button) {
-  live lowest = next_unsolved(play.progress, :fresh(chapter))
+  live lowest = next_unsolved(saving.progress, :fresh(chapter))
 
   fn open() {
-    play.go_to(@lowest else return)
+    navigation.go_to(@lowest else return)
     on.open()
   }
 
@@ -73,14 +75,14 @@ pub view FreshButton(chapter: Chapter, on.open, ...button) {
 }
 
 view Tile(id: PuzzleId, on.open) {
-  live standing = play.progress.standing(id)
+  live standing = saving.progress.standing(id)
 
   <button
     class="plain tile"
     aria-label="{id.title()}{spoken(@standing)}"
     aria-current={id == play.id}
     on.click={
-      play.go_to(id)
+      navigation.go_to(id)
       on.open()
     }
   >

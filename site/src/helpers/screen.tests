@@ -7,7 +7,7 @@ pub fn labels(tab: BrowserTab) -> Text { tab.texts(css(".board .bend")).join(" "
 
 pub fn reply(tab: BrowserTab) -> Text { tab.texts(css("#reply")).join("") }
 
-pub fn notice(tab: BrowserTab) -> Text { tab.texts(css("#notice")).join("") }
+pub fn link_message(tab: BrowserTab) -> Text { tab.texts(css("#link-message")).join("") }
 
 pub fn listed(tab: BrowserTab) -> List<Text> { tab.texts(css(".equation")) }
 
