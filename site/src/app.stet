@@ -7,13 +7,13 @@ import ./board { Board }
 import ./entry { Entry }
 import ./equations { EquationList, Rule }
 import ./finale { Finale }
+import ./focus
 import ./guide { Guide }
 import ./hint { Hint }
 import ./hinting
 import ./link_message
 import ./moves
 import ./navigation
-import ./other_tabs  // Its task runs because it's imported.
 import ./play
 import ./progress { Progress }
 import ./saving
@@ -70,7 +70,7 @@ view Page() {
       <Shelf
         on.open={
           @shows_shelf = false
-          get_ready_to_type()
+          focus.get_ready_to_type()
         }
         on.close={@shows_shelf = false}
       />
@@ -81,14 +81,6 @@ view Page() {
   </div>
 }
 
-// A phone may have been scrolled down to the equations, where the drawing's change would be missed.
-task show_the_drawing {
-  restart on play.id, play.is_solved
-
-  await next_draw()
-  Window.scroll_into_view("top")
-}
-
 action start_over() {
   skip if running
 
@@ -97,19 +89,8 @@ action start_over() {
   detail = "This clears your answers to it, along with its slips, hints and star."
   if await dialog.confirm(question, detail: detail, accept: "Clear it") {
     moves.start_over(id)
-    get_ready_to_type()
+    focus.get_ready_to_type()
   }
-}
-
-// A dialog gives the focus back to its button as it closes, so this waits until it has.
-action get_ready_to_type() {
-  restart if running
-
-  await next_draw()
-  entry.focus()
-
-  // On a short screen, that has scrolled past the drawing.
-  Window.scroll_into_view("top")
 }
 
 view Heading() {

@@ -1,5 +1,5 @@
 // The drawing of the packing.
-import ./entry
+import ./focus
 import ./layout { Disc }
 import ./moves
 import ./notation { full_name, letter, signed }
@@ -78,7 +78,7 @@ view Rim() {
 view Choice(circle: Size, children: view()) {
   fn choose() {
     moves.select(circle)
-    entry.focus()
+    focus.to_answer()
   }
 
   <g

@@ -1,6 +1,7 @@
 // Where the selected circle's bend is typed.
 import icons { Icon }
 import notices { Notice, Notices }
+import ./focus
 import ./hint { HintButton }
 import ./moves
 import ./notation { letter, signed }
@@ -10,15 +11,10 @@ import ./zooming
 
 const max_length = 5
 
-pub fn focus() {
-  if not play.is_solved { Window.focus("bend") }
-}
-
 fn check() {
-  answered = play.selected
-  moves.submit()
-  if play.selected != answered { zooming.follow_selection() }
-  focus()
+  was_right = moves.submit()
+  if was_right and not play.is_solved { zooming.follow_selection() }
+  focus.to_answer()
 }
 
 fn go_to_next_blank(direction: Int) {
@@ -66,7 +62,7 @@ pub view Entry() {
 view Warning(notice: Notice) {
   <span>{notice.text}</span>
   for option in notice.choices key option.choice {
-    <notices.Button notice={notice} choice={option.choice} on.click={focus()}>
+    <notices.Button notice={notice} choice={option.choice} on.click={focus.to_answer()}>
       {option.label}
     </notices.Button>
   }

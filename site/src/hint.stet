@@ -1,7 +1,7 @@
 // The hint, which gives away a little more each time it's asked.
 import icons { Icon }
-import ./entry
 import ./equations { EquationButton }
+import ./focus
 import ./hinting
 import ./moves
 import ./notation { letter, signed }
@@ -15,7 +15,7 @@ pub view HintButton() {
     disabled={hinting.step is not none}
     on.click={
       moves.ask_for_hint()
-      entry.focus()
+      focus.to_answer()
     }
   >
     <Icon name={icons.lightbulb}/>"Hint"
@@ -39,7 +39,7 @@ pub view Hint(step: Step) {
         aria-label="Close the hint"
         on.click={
           hinting.close()
-          entry.focus()
+          focus.to_answer()
         }
       >
         <Icon name={icons.x}/>
@@ -73,7 +73,7 @@ view More(children: view(), on.press) {
     class="small more"
     on.click={
       on.press()
-      entry.focus()
+      focus.to_answer()
     }
   >
     children()

@@ -43,9 +43,10 @@ pub fn select_next_blank(direction: Int = 1) {
   select(play.game.next_blank(play.selected, direction) else return)
 }
 
-pub fn submit() {
+// Returns whether that filled the selected circle.
+pub fn submit() -> Bool {
   // A reply means that this draft has been judged, so pressing again isn't a second slip.
-  if not play.can_answer or typing.reply is not none { return }
+  if not play.can_answer or typing.reply is not none { return false }
   circle = play.selected
   outcome = judge(play.game, circle, typing.draft)
   text = outcome.message(play.game, circle)
@@ -58,6 +59,7 @@ pub fn submit() {
 
   link_message.clear()
   typing.show_reply(text, is_right)
+  is_right
 }
 
 pub fn ask_for_hint() {
