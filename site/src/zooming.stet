@@ -17,6 +17,8 @@ task show_all {
   @zoom = Zoom.new()
 }
 
+// The zoom is kept here, so a new key doesn't reset it. The key replaces the frame, since the old
+// one would glide back to the whole drawing, and this should jump.
 pub view Frame(children: view()) {
   <Zoomable
     id="frame"
@@ -36,7 +38,7 @@ pub action follow_selection() {
 
   if @zoom.scale == 1.0 { return }
   await next_draw()
-  show(document.query_selector("#circle-{letter(play.selected)} .label") else return)
+  bring_into_sight(document.query_selector("#circle-{letter(play.selected)} .label") else return)
 }
 
 action follow_tab() {
@@ -49,42 +51,47 @@ action follow_tab() {
 
   // The browser has scrolled to where the circle would be if there were no frame.
   window.scroll_to(top: scrolled)
-  show(label)
+  bring_into_sight(label)
 
   // The frame itself may be partly off the screen.
-  down = settled(label).1.within(measure(frame()).1)
+  down = once_settled(label).down.shared_with(area_of(frame()).down)
   if not screen_down().holds(down) {
     window.scroll_by(top: down.middle() - screen_down().middle())
   }
 }
 
 // Moves the drawing to put a label in the middle of what can be seen, unless it's already in sight.
-fn show(label: browser.Element) {
-  (across, down) = settled(label)
-  (frame_across, frame_down) = measure(frame())
-  on_screen = frame_down.within(screen_down())
-  seen_down = if on_screen.size() >= down.size() { on_screen } else { frame_down }
-  buttons = frame().query_selector_all("button").map(button => measure(button))
-  is_covered = buttons.any(button => button.0.overlaps(across) and button.1.overlaps(down))
-  if frame_across.holds(across) and seen_down.holds(down) and not is_covered { return }
+fn bring_into_sight(label: browser.Element) {
+  (target, outer) = (once_settled(label), area_of(frame()))
+  on_screen = outer.down.shared_with(screen_down())
+  seen_down = if on_screen.size() >= target.down.size() { on_screen } else { outer.down }
+  is_covered = frame().query_selector_all("button").any(button => area_of(button).overlaps(target))
+  if outer.across.holds(target.across) and seen_down.holds(target.down) and not is_covered {
+    return
+  }
 
-  (dx, dy) = (frame_across.middle() - across.middle(), seen_down.middle() - down.middle())
+  dx = outer.across.middle() - target.across.middle()
+  dy = seen_down.middle() - target.down.middle()
   @zoom.follow(
     Motion { x: 0.0, y: 0.0, dx, dy },
-    extent(frame_across),
-    extent(frame_down),
+    extent(outer.across),
+    extent(outer.down),
     max_scale,
   )
 }
 
 // Where a label will be once the drawing has stopped gliding.
-fn settled(label: browser.Element) -> (Span, Span) {
+fn once_settled(label: browser.Element) -> Area {
   board = label.closest(".board") else panic("a label is in the drawing")
-  (part, whole, outer) = (measure(label), measure(board), measure(frame()))
-  (zoomed(part.0, whole.0, outer.0, @zoom.x), zoomed(part.1, whole.1, outer.1, @zoom.y))
+  (part, whole, outer) = (area_of(label), area_of(board), area_of(frame()))
+  Area {
+    across: place_in_frame(part.across, whole.across, outer.across, @zoom.x),
+    down: place_in_frame(part.down, whole.down, outer.down, @zoom.y),
+  }
 }
 
-fn zoomed(part: Span, whole: Span, outer: Span, middle: F64) -> Span {
+// Where the zoom puts `part` of the `whole` drawing, in a frame that spans `outer`.
+fn place_in_frame(part: Span, whole: Span, outer: Span, middle: F64) -> Span {
   shares = [part.start, part.end].map(it => (it - whole.start) / whole.size())
   ends = shares.map(share => outer.start + drawn_at(share, middle, @zoom.scale, extent(outer)))
   Span { start: ends[0], end: ends[1] }
@@ -97,13 +104,22 @@ fn frame() -> browser.Element {
   document.get_element_by_id("frame") else panic("the frame is always drawn")
 }
 
-// Where an element is, across and then down.
-fn measure(element: browser.Element) -> (Span, Span) {
+fn area_of(element: browser.Element) -> Area {
   box = element.get_bounding_client_rect()
-  (Span { start: box.left, end: box.right }, Span { start: box.top, end: box.bottom })
+  Area {
+    across: Span { start: box.left, end: box.right },
+    down: Span { start: box.top, end: box.bottom },
+  }
 }
 
 fn screen_down() -> Span { Span { start: 0.0, end: window.inner_height } }
+
+// A rectangle in the window.
+data Area { across: Span, down: Span }
+
+fn Area.overlaps(self, other: Area) -> Bool {
+  @across.overlaps(other.across) and @down.overlaps(other.down)
+}
 
 // A stretch of the window, across or down, in pixels.
 data Span { start: F64, end: F64 }
@@ -111,9 +127,9 @@ data Span { start: F64, end: F64 }
 fn Span.size(self) -> F64 { @end - @start }
 fn Span.middle(self) -> F64 { (@start + @end) / 2.0 }
 fn Span.holds(self, other: Span) -> Bool { @start <= other.start and other.end <= @end }
-fn Span.overlaps(self, other: Span) -> Bool { @within(other).size() > 0.0 }
+fn Span.overlaps(self, other: Span) -> Bool { @shared_with(other).size() > 0.0 }
 
 // Its size is negative if the two don't meet.
-fn Span.within(self, other: Span) -> Span {
+fn Span.shared_with(self, other: Span) -> Span {
   Span { start: max(@start, other.start), end: min(@end, other.end) }
 }
