@@ -64,12 +64,11 @@ const recipes: List<Recipe> = [
 ]
 
 fn recipe(
-  bends: [i16],
+  bends: [Int],
   circles: Int = 7,
   digit_steps: Int = 0,
   linked_steps: Int = 0,
   seed: Int = 0,
 ) -> Recipe {
-  root = Root { outer: bends[0], a: bends[1], b: bends[2], c: bends[3] }
-  Recipe { root, circles, challenge: Challenge { digit_steps, linked_steps }, seed }
+  Recipe { root: Root(bends), circles, challenge: Challenge { digit_steps, linked_steps }, seed }
 }

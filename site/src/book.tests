@@ -9,7 +9,7 @@ import ./solver { expect_to_need_just }
 test "the chapters hold every puzzle once, and no two puzzles share a packing" {
   expect Chapter.all.flat_map(chapter => numbers_in(chapter)).map(number => Int(number))
     == List.filled_by(32, i => i + 1)
-  roots = recipes.map(it => [it.root.outer, it.root.a, it.root.b, it.root.c].sorted())
+  roots = recipes.map(it => it.root.bends().sorted())
   expect Set.of(roots).size == puzzle_count
 }
 

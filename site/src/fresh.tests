@@ -8,28 +8,24 @@ import ./helpers/puzzles { fresh_numbers }
 import ./setter { challenge_of }
 import ./solver { expect_to_need_just }
 
-pub fn all_roots() -> List<Root> {
-  roots.map(it => Root { outer: i16(it[0]), a: i16(it[1]), b: i16(it[2]), c: i16(it[3]) })
-}
-
-pub fn as_listed(chapter: Chapter, number: Int) -> Text { listing(chapter, FreshNumber(number)) }
-
 test "the roots are whole packings, each listed once, and none is a multiple of another" {
-  expect roots[..4] == [[-1, 2, 2, 3], [-2, 3, 6, 7], [-3, 4, 12, 13], [-3, 5, 8, 8]]
-  for bends in roots {
+  all_bends = roots.map(root => root.bends())
+  expect all_bends[..4] == [[-1, 2, 2, 3], [-2, 3, 6, 7], [-3, 4, 12, 13], [-3, 5, 8, 8]]
+  for bends in all_bends {
     expect bends.sum().pow(2) == 2 * bends.sum(bend => bend * bend)
     expect bends == bends.sorted() and bends[..3].sum() >= bends[3]
-    expect roots.count(other => other.map(it => it * bends[0]) == bends.map(it => it * other[0]))
-      == 1
+    expect all_bends.count(
+      other => other.map(it => it * bends[0]) == bends.map(it => it * other[0])
+    ) == 1
   }
 }
 
 test "any seed grows a packing from one of the roots" (chapter: Chapter, seed: u32) {
   bends = packing_for(chapter, seed).bends
-  expect roots.has(bends[..4].sorted()) and bends.size <= 16
+  expect roots.any(root => root.bends() == bends[..4].sorted()) and bends.size <= 16
 }
 
-pub fn distinct(bends: [Int]) -> List<Int> {
+fn distinct(bends: [Int]) -> List<Int> {
   var kept = List<Int>()
   for bend in bends.sorted() {
     if kept.last() != bend { kept.push(bend) }

@@ -32,7 +32,7 @@ test "the remainders that are listed are all that ever turn up" {
 
 test "the listed remainders are all that turn up in any packing that a fresh puzzle could have" {
   set_time_limit(2m)
-  for root in fresh.all_roots() {
+  for root in fresh.roots {
     remainders = Gasket(Packing(root), full_fineness).remainders
     expect remainders == every_remainder(Packing(root).bends)
     expect remainders.size is 6 | 8

@@ -15,6 +15,15 @@ pub data Root { outer: i16, a: i16, b: i16, c: i16 }
     and (outer + a + b + c) * (outer + a + b + c) == 2 * (outer * outer + a * a + b * b + c * c)
     and outer + a + b + c >= 2 * max(a, max(b, c))
 
+// The rim's bend comes first.
+pub fn Root.new(bends: [Int]) -> Root {
+  require bends.size == 4
+
+  Root { outer: i16(bends[0]), a: i16(bends[1]), b: i16(bends[2]), c: i16(bends[3]) }
+}
+
+pub fn Root.bends(self) -> List<Int> { [@outer, @a, @b, @c] }
+
 // Three circles that touch each other.
 pub data Trio { a: Size, b: Size, c: Size } where a < b < c
 

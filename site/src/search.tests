@@ -1,7 +1,6 @@
 // The search that chose the seeds and givens in fresh.txt. It's too slow for a page, so it was run
 // once, which took a few minutes from a test under `stet test --optimized`. Its choices are now
 // players' puzzles, and fresh.tests checks them without its help.
-import random
 import ./book { puzzle_count }
 import ./chapter { Chapter }
 import ./clue { Clue }
@@ -14,6 +13,7 @@ import ./puzzle { Puzzle }
 import ./setter { challenge_of, sketch_pose }
 import ./solver { can_finish }
 import ./steps { all_steps }
+import ./streams { Stream }
 
 const tries_per_seed = 1000
 
@@ -30,20 +30,20 @@ pub fn search(count: Int) -> List<List<Text>> {
 
 fn search_chapter(chapter: Chapter, count: Int, edit used_bends: Set<List<Int>>) -> List<Text> {
   in_book = List.filled_by(puzzle_count, i => {
-    Packing(book.recipe_for(book.PuzzleNumber(i + 1)).root).bends.sorted()
+    book.recipe_for(book.PuzzleNumber(i + 1)).root.bends().sorted()
   })
 
   var found = List<Text>(), roots = List<List<Int>>(), seed = Int(chapter)
   while found.size < count {
     // Chapters share no seeds, or one's puzzle would be a part of another's.
     seed += Chapter.all.size
-    root = Packing(fresh.root_for(seed)).bends.sorted()
+    root = fresh.root_for(seed).bends().sorted()
 
     // The last few are neighbors of the first few, since "Next puzzle" goes round.
     neighbors = roots[max(0, roots.size - 9)..] + roots[..max(0, roots.size + 10 - fresh_count)]
     if in_book.has(root) or neighbors.has(root) { continue }
     packing = fresh.packing_for(chapter, seed)
-    bends = fresh.distinct(packing.bends)
+    bends = Set.of(packing.bends).keys().sorted()
     if used_bends.has(bends) or not is_well_drawn(packing, chapter, seed) { continue }
     givens = choose_givens(packing, chapter, seed) else continue
     found.push("{seed}:{givens}")
@@ -102,7 +102,7 @@ fn choose_givens(packing: Packing, chapter: Chapter, seed: Int) -> Text? {
   size = packing.bends.size
   circles = List.filled_by(size, circle => circle)
   (no_linked, no_clues, moves) = (singles + digits, singles + linked, singles + digits + linked)
-  var rng = random.stream(seed, 3)
+  var rng = Stream.givens.start(seed)
   for _ in 0..tries_per_seed {
     count = 3 + rng.below(3)
     given = rng.sample(circles, count).sum(circle => 1 << circle)
@@ -130,5 +130,8 @@ fn needs_just(puzzle: Puzzle, has_clues: Bool, has_linked: Bool) -> Bool {
 
 // What the other chapters get depends on all 999 of these.
 test "the search finds the last chapter's first puzzles again" {
-  expect search(5)[3] == List.filled_by(5, i => fresh.as_listed(:all_together, i + 1))
+  expect search(5)[3] == List.filled_by(5, i => {
+    listing = fresh.listing_for(:all_together, fresh.FreshNumber(i + 1))
+    "{listing.seed}:{listing.givens}"
+  })
 }

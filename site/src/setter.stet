@@ -4,6 +4,7 @@ import ./layout { Pose, half_turn }
 import ./packing { Gap, Packing, Root }
 import ./puzzle { Puzzle }
 import ./steps { Step }
+import ./streams { Stream }
 
 // A sketched circle is at least this large, as a share of the rim, so that its label can be read.
 const least_radius = 0.066
@@ -27,7 +28,7 @@ pub fn challenge_of(route: [Step]) -> Challenge {
 
 // It depends on the seed alone, so it can't give away any bend.
 pub fn sketch_pose(seed: Int) -> Pose {
-  var rng = random.stream(seed, 0)
+  var rng = Stream.sketch.start(seed)
   lean = max_lean * rng.float()
   toward = 2.0 * half_turn * rng.float()
   Pose {
@@ -39,7 +40,7 @@ pub fn sketch_pose(seed: Int) -> Pose {
 
 // If no try meets the recipe's challenge, the result is an easier puzzle.
 pub fn make_puzzle(recipe: Recipe) -> Puzzle {
-  var rng = random.stream(recipe.seed, 1)
+  var rng = Stream.growth.start(recipe.seed)
   all_given = Puzzle(grow_packing(recipe.root, recipe.circles, sketch_pose(recipe.seed), edit rng))
   var puzzle = hide_bends(all_given, recipe.challenge, edit rng)
   for _ in 1..max_tries {
