@@ -14,6 +14,7 @@ import ./hinting
 import ./link_message
 import ./moves
 import ./navigation
+import ./other_tabs { FollowOtherTabs }
 import ./play
 import ./progress { Progress }
 import ./saving
@@ -76,6 +77,7 @@ view Page() {
       />
     }
     if @shows_guide { <Guide on.close={@shows_guide = false}/> }
+    <FollowOtherTabs/>
     <dialog.ConfirmDialog/>
     <tooltips.Tooltips/>
   </div>

@@ -3,18 +3,21 @@
 import ./moves
 import ./play
 
-var last_id = play.id
-var last_attempt = play.attempt
+// It draws nothing.
+pub view FollowOtherTabs() {
+  var last_id = play.id
+  var last_attempt = play.attempt
 
-task follow_other_tabs {
-  restart on play.id, play.attempt
+  task follow {
+    restart on play.id, play.attempt
 
-  if play.id == @last_id and play.attempt.was_cleared_since(@last_attempt) {
-    moves.reset()
-  } else if not play.can_answer {
-    moves.start_on(play.selected)
+    if play.id == @last_id and play.attempt.was_cleared_since(@last_attempt) {
+      moves.reset()
+    } else if not play.can_answer {
+      moves.start_on(play.selected)
+    }
+
+    @last_id = play.id
+    @last_attempt = play.attempt
   }
-
-  @last_id = play.id
-  @last_attempt = play.attempt
 }
