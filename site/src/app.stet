@@ -38,6 +38,10 @@ claim never uses Storage.set except [
   moves.start_over,
 ]
 
+// A puzzle or a circle is never changed without clearing what was left from the last one.
+claim never uses play.set_id except [moves.open]
+claim never uses play.set_selected except [moves.start_on]
+
 view Page() {
   var shows_shelf = false
   var shows_guide = false

@@ -17,10 +17,18 @@ pub fn next_unsolved(progress: Progress, series: Series, after: Int = 0) -> Puzz
   }
 
   for number in after + 1..=series.size() {
+    invariant every id: PuzzleId {
+      id.series() != series or not (after < id.number() < number) or progress.standing(id).is_solved
+    }
+
     if not progress.standing(series.id(number)).is_solved { return series.id(number) }
   }
 
   for number in 1..=after {
+    invariant every id: PuzzleId {
+      id.series() != series or id.number() >= number or progress.standing(id).is_solved
+    }
+
     if not progress.standing(series.id(number)).is_solved { return series.id(number) }
   }
 

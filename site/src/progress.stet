@@ -29,6 +29,7 @@ pub fn Progress.attempt(self, id: PuzzleId) -> Attempt {
 }
 
 pub fn Progress.standing(self, id: PuzzleId) -> Standing {
+  // This carries what's proved in standing.stet over to a save.
   claim result == standing_of(@attempt(id), id)
 
   standing_of(@attempt(id), id)
