@@ -1,7 +1,7 @@
 import test_tabs { css, open_blank_tab, open_tab, wait }
 import ./edition { printed }
-import ./helpers/player { answer, hint_buttons, open_on_phone }
-import ./helpers/screen { labels }
+import ./helpers/player { answer, hint_buttons, open_on_phone, type_at_the_focus }
+import ./helpers/screen { labels, listed }
 
 with test_tabs
 
@@ -11,6 +11,20 @@ test "the first screen shows the givens, and a clue in each blank" {
   expect tab.texts(css(".board .letter")) == ["R", "A", "B", "C", "D", "E", "F"]
   expect tab.texts(css(".board .bend")) == ["−2", "7", "6", "3", "?0", "?", "?9"]
   expect tab.is_visible("3 to find")
+}
+
+test "puzzle 1 is solved just as README.md tells a newcomer" {
+  tab = open_tab("/?puzzle=1")
+  for (equation, keys) in [
+    ("6 + D = 2 × (−2 + 7 + 3)", "10"),
+    ("7 + E = 2 × (−2 + 6 + 3)", "7"),
+    ("3 + F = 2 × (−2 + 7 + 6)", "19"),
+  ] {
+    expect listed(tab) == [equation]
+    type_at_the_focus(tab, keys)
+  }
+
+  expect tab.is_visible("Solved, with no hints and no slips.") and tab.count(css(".score svg")) == 1
 }
 
 // The setter uses floats, so this checks that the page's JavaScript sets the same book.

@@ -1,6 +1,6 @@
 import test_tabs { BrowserTab, css, open_tab, wait }
 import ./catalog { PuzzleId }
-import ./helpers/player { answer, open_on_phone, start_over }
+import ./helpers/player { answer, open_on_phone, start_over, type_at_the_focus }
 import ./helpers/puzzles { blanks_of }
 import ./helpers/saves { open_with_save, saved_as, solved }
 import ./helpers/screen { reply }
@@ -8,12 +8,6 @@ import ./helpers/screen { reply }
 with test_tabs
 
 const first_fresh = "[aria-describedby=chapter-one_equation]"
-
-fn type_at_the_focus(tab: BrowserTab, typed: Str) {
-  for key in typed.chars { tab.press("{key}") }
-
-  tab.press("enter")
-}
 
 test "an answer can be typed as soon as a puzzle is picked on the shelf" {
   tab = open_tab("/?puzzle=1")

@@ -14,6 +14,12 @@ pub fn answer(tab: BrowserTab, name: Str, typed: Str) {
   tab.click("Check")
 }
 
+pub fn type_at_the_focus(tab: BrowserTab, typed: Str) {
+  for key in typed.chars { tab.press("{key}") }
+
+  tab.press("enter")
+}
+
 // The buttons that take a hint from its start to its answer.
 pub const hint_buttons: List<Text> = ["Hint", "Show the working", "Show the answer"]
 
